@@ -1,0 +1,3 @@
+// A table that gives simulated processes separate views of mounted storage.
+
+pub module
