@@ -1,0 +1,55 @@
+// Storage for records that come and go while others point to them.
+//
+// Unlike std's IdMap, it has two kinds of reference. Records link to each other by a Slot, which is
+// four bytes and one lookup. Callers outside the package get an Id, which can't outlive its record.
+
+// A record's position, which is reused once the record is removed.
+pub type Slot<T> = distinct u32
+
+// Refers to one record, and finds nothing once that's removed. Records are numbered from 1, and no
+// number is given out twice.
+pub type Id<T> { slot: Slot<T>, pub readonly number: Int }
+
+Id is Equal
+
+Id<T> is Shown {
+  fn text(self) -> Text { "{@number}" }
+}
+
+type Entry<T: Owned> { number: Int, value: T? }
+
+pub type Arena<T: Owned> { entries: List<Entry<T>>, vacant: List<Slot<T>>, last_number: Int }
+
+pub fn Arena.new() -> Arena<T> { Arena { entries: [], vacant: [], last_number: 0 } }
+
+pub fn Arena.size(self) -> Int { @entries.size - @vacant.size }
+
+pub fn Arena.add(edit self, take value: T) -> Slot<T> {
+  @last_number += 1
+  entry = Entry<T> { number: @last_number, value }
+  if @vacant.pop() is some(slot) {
+    @entries[u32(slot)] = entry
+    return slot
+  }
+
+  @entries.push(entry)
+  Slot<T>(u32(@entries.size - 1))
+}
+
+pub fn Arena.remove(edit self, slot: Slot<T>) -> T {
+  value = @entries[u32(slot)].value.take() else panic("a record is removed only once")
+  @vacant.push(slot)
+  value
+}
+
+pub inline fn Arena.at(self, slot: Slot<T>) -> edit T {
+  @entries[u32(slot)].value else panic("nothing links to a removed record")
+}
+
+pub fn Arena.id_of(self, slot: Slot<T>) -> Id<T> { Id { slot, number: @entries[u32(slot)].number } }
+
+// Returns none if the id's record has been removed.
+pub fn Arena.find(self, id: Id<T>) -> Slot<T>? {
+  entry = try @entries.get(u32(id.slot))
+  if entry.number == id.number and entry.value is not none { id.slot } else { none }
+}
