@@ -1,0 +1,22 @@
+test "a name is found only in the folder where it was made" {
+  var volume = Volume.new("disk")
+  home = volume.make_child(top_folder, "home")
+  inner = volume.make_child(home, "home")
+  expect inner != home and volume.make_child(top_folder, "home") == home
+  expect volume.child(top_folder, "home") == home and volume.child(home, "home") == inner
+  expect volume.child(inner, "home") is none and volume.child(top_folder, "Home") is none
+  expect volume.parent(inner) == home and volume.parent(top_folder) == top_folder
+}
+
+test "a folder is within itself and its ancestors, and nothing else" {
+  var volume = Volume.new("disk")
+  a = volume.make_child(top_folder, "a")
+  ab = volume.make_child(a, "b")
+  abc = volume.make_child(ab, "c")
+  other = volume.make_child(top_folder, "ab")
+  expect volume.is_within(abc, each(top_folder, a, ab, abc))
+  expect not volume.is_within(abc, other) and not volume.is_within(a, ab)
+  expect not volume.is_within(other, a) and not volume.is_within(top_folder, a)
+  expect volume.path_from(top_folder, abc) == "/a/b/c" and volume.path_from(a, abc) == "/b/c"
+  expect volume.path_from(abc, abc) == ""
+}
