@@ -1,3 +1,101 @@
 // A table that gives simulated processes separate views of mounted storage.
+//
+// This file has the table's records. Its parts, in table/, have the calls.
 
 pub module
+
+import ./support/arena { Arena, Id, Slot }
+import ./support/chains { Chain, Chains }
+import ./volumes { Volume, top_folder }
+
+part table/attach, table/paths, table/stacks, table/storage
+
+// An id prints as a small number, which its table never gives out again. It only has a meaning in
+// that table.
+pub type TaskId = Id<Task>
+pub type ViewId = Id<View>
+pub type MountId = Id<Mount>
+pub type VolumeId = Id<Storage>
+
+// A folder's number in its volume, like an inode number.
+pub type Folder = volumes.Folder
+
+// The most mounts that a view may have, counting its root and those that others cover.
+pub type MountLimit = Int where it >= 1
+
+// Why a call was refused. A call that's refused changes nothing.
+pub type Refusal = unknown_task | unknown_volume | no_such_folder | over_limit(ViewId, MountLimit)
+
+Refusal is Shown {
+  fn text(self) -> Text {
+    match self {
+      :unknown_task => "there's no such task"
+      :unknown_volume => "there's no such volume"
+      :no_such_folder => "there's no such folder"
+      :over_limit(view, limit) => "view {view} would have more than its limit of {limit} mounts"
+    }
+  }
+}
+
+pub type Table {
+  storage: Arena<Storage> = Arena.new(),
+  tasks: Arena<Task> = Arena.new(),
+  views: Arena<View> = Arena.new(),
+  mounts: Arena<Mount> = Arena.new(),
+
+  // What's mounted at each place, in all views.
+  stacks: Map<Place, Stack> = Map(),
+
+  // The links of each mount's `inner`.
+  siblings: Chains<Mount> = Chains.new(),
+}
+
+type Storage { volume: Volume }
+
+type Task { view: Slot<View>, working: Place }
+
+// `root` is none only while the view is being made.
+type View { root: Slot<Mount>? = none, size: Size = 0, limit: MountLimit } where size <= limit
+
+// A folder, as seen through one mount.
+type Place { mount: Slot<Mount>, folder: Folder }
+
+// The mounts at one place. A path leads to the top one, in one lookup however many it covers.
+type Stack { bottom: Slot<Mount>, top: Slot<Mount> }
+
+type Mount {
+  storage: Slot<Storage>,
+  root: Folder,  // The folder of the volume that appears where it's mounted.
+  view: Slot<View>,
+
+  // The place of its stack, and its neighbors there. A view's root has none of these.
+  site: Place? = none,
+  below: Slot<Mount>? = none,
+  above: Slot<Mount>? = none,
+
+  inner: Chain<Mount> = Chain.new(),  // The mounts whose site is in this one.
+}
+
+// Makes a table with one task, whose view has one private mount: an empty volume, at "/".
+pub fn Table.boot(root_name: Str, limit: MountLimit) -> (Table, TaskId) {
+  var table = Table {}
+  storage = table.storage.add(Storage { volume: Volume.new(root_name) })
+  view = table.views.add(View { limit })
+  root = table.add_mount(Mount { storage, root: top_folder, view })
+  table.views.at(view).root = root
+  task = table.tasks.add(Task { view, working: table.root_place(root) })
+  id = table.tasks.id_of(task)
+  (table, id)
+}
+
+fn Table.find_task(self, task: TaskId) -> Slot<Task> {
+  @tasks.find(task) else fail Refusal.unknown_task
+}
+
+fn Table.root_of(self, view: Slot<View>) -> Slot<Mount> {
+  @views.at(view).root else panic("a finished view has a root")
+}
+
+fn Table.root_place(self, mount: Slot<Mount>) -> Place {
+  Place { mount, folder: @mounts.at(mount).root }
+}

@@ -1,0 +1,72 @@
+// Following paths through a task's view.
+
+part of mounts
+
+// Where a path leads. Two tasks see the same folder if `volume` and `folder` are both the same.
+pub type Location {
+  pub readonly mount: MountId,
+  pub readonly volume: VolumeId,
+  pub readonly folder: Folder,
+}
+
+Location is Equal
+
+// Follows a path, from the task's root if it starts with "/", and otherwise from its working
+// folder.
+pub fn Table.resolve(self, task: TaskId, path: Str) -> Location fails Refusal {
+  @location(@walk(@find_task(task), path))
+}
+
+// Returns the location's volume and its path there, such as "usb:/photos".
+pub fn Table.describe(self, location: Location) -> Text fails Refusal {
+  volume = @storage.at(@find_storage(location.volume)).volume
+  "{volume.name}:{or_slash(volume.path_from(top_folder, location.folder))}"
+}
+
+// Makes each folder on a path that's missing, in whichever volume the task sees there.
+pub fn Table.make_folders(edit self, task: TaskId, path: Str) fails Refusal {
+  var place = @start_of(@find_task(task), path)
+  for name in path.split('/') {
+    place = @step(place, name) else {
+      Place { ..place, folder: @volume_of(place.mount).make_child(place.folder, name) }
+    }
+  }
+}
+
+fn Table.location(self, place: Place) -> Location {
+  volume = @storage.id_of(@mounts.at(place.mount).storage)
+  Location { mount: @mounts.id_of(place.mount), volume, folder: place.folder }
+}
+
+fn Table.walk(self, task: Slot<Task>, path: Str) -> Place {
+  var place = @start_of(task, path)
+  for name in path.split('/') { place = @step(place, name) else fail Refusal.no_such_folder }
+  place
+}
+
+fn Table.start_of(self, task: Slot<Task>, path: Str) -> Place {
+  // As in POSIX, so that a setting that was left blank doesn't act on the working folder.
+  if path.is_empty() { fail Refusal.no_such_folder }
+
+  Task { view, working } = @tasks.at(task)
+  if path[0] == '/' { @topmost(@root_place(@root_of(view))) } else { working }
+}
+
+// Returns none if there's no folder with that name.
+inline fn Table.step(self, place: Place, name: Str) -> Place? {
+  if name.is_empty() or name == "." { return place }
+  if name == ".." { return @topmost(@parent_of(place)) }
+  folder = try @volume_of(place.mount).child(place.folder, name)
+  @topmost(Place { ..place, folder })
+}
+
+// From a mount's root, the way up is through its site. With no site, the root is its own parent.
+fn Table.parent_of(self, place: Place) -> Place {
+  site = @site_of(place)
+  if site == @root_place(site.mount) { return site }
+  Place { ..site, folder: @volume_of(site.mount).parent(site.folder) }
+}
+
+fn or_slash(take path: Text) -> Text {
+  if path.is_empty() { "/" } else { path }
+}

@@ -1,0 +1,21 @@
+// The volumes that can be mounted.
+
+part of mounts
+
+// Adds an empty volume, such as a drive that has just been plugged in. The name is only a label.
+pub fn Table.add_volume(edit self, name: Str) -> VolumeId {
+  slot = @storage.add(Storage { volume: Volume.new(name) })
+  @storage.id_of(slot)
+}
+
+pub fn Table.volume_name(self, volume: VolumeId) -> Str fails Refusal {
+  @storage.at(@find_storage(volume)).volume.name
+}
+
+fn Table.find_storage(self, volume: VolumeId) -> Slot<Storage> {
+  @storage.find(volume) else fail Refusal.unknown_volume
+}
+
+inline fn Table.volume_of(self, mount: Slot<Mount>) -> edit Volume {
+  @storage.at(@mounts.at(mount).storage).volume
+}
