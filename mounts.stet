@@ -8,7 +8,7 @@ import ./support/arena { Arena, Id, Slot }
 import ./support/chains { Chain, Chains }
 import ./volumes { Volume, top_folder }
 
-part table/attach, table/paths, table/stacks, table/storage
+part table/attach, table/detach, table/paths, table/stacks, table/storage, table/users
 
 // An id prints as a small number, which its table never gives out again. It only has a meaning in
 // that table.
@@ -16,6 +16,7 @@ pub type TaskId = Id<Task>
 pub type ViewId = Id<View>
 pub type MountId = Id<Mount>
 pub type VolumeId = Id<Storage>
+pub type HoldId = Id<Hold>
 
 // A folder's number in its volume, like an inode number.
 pub type Folder = volumes.Folder
@@ -24,14 +25,28 @@ pub type Folder = volumes.Folder
 pub type MountLimit = Int where it >= 1
 
 // Why a call was refused. A call that's refused changes nothing.
-pub type Refusal = unknown_task | unknown_volume | no_such_folder | over_limit(ViewId, MountLimit)
+pub type Refusal =
+  | unknown_task
+  | unknown_volume
+  | unknown_hold
+  | no_such_folder
+  | not_a_mount_point
+  | detached
+  | view_root
+  | busy
+  | over_limit(ViewId, MountLimit)
 
 Refusal is Shown {
   fn text(self) -> Text {
     match self {
       :unknown_task => "there's no such task"
       :unknown_volume => "there's no such volume"
+      :unknown_hold => "there's no such hold"
       :no_such_folder => "there's no such folder"
+      :not_a_mount_point => "nothing is mounted on that folder"
+      :detached => "that folder is in a detached mount"
+      :view_root => "a view's root can't be unmounted"
+      :busy => "it's still in use"
       :over_limit(view, limit) => "view {view} would have more than its limit of {limit} mounts"
     }
   }
@@ -42,6 +57,7 @@ pub type Table {
   tasks: Arena<Task> = Arena.new(),
   views: Arena<View> = Arena.new(),
   mounts: Arena<Mount> = Arena.new(),
+  holds: Arena<Hold> = Arena.new(),
 
   // What's mounted at each place, in all views.
   stacks: Map<Place, Stack> = Map(),
@@ -50,7 +66,10 @@ pub type Table {
   siblings: Chains<Mount> = Chains.new(),
 }
 
-type Storage { volume: Volume }
+// `mount_count` includes the detached mounts that are still alive.
+type Storage { volume: Volume, mount_count: Size = 0 }
+
+type Hold { place: Place }
 
 type Task { view: Slot<View>, working: Place }
 
@@ -65,10 +84,11 @@ type Stack { bottom: Slot<Mount>, top: Slot<Mount> }
 
 type Mount {
   storage: Slot<Storage>,
-  root: Folder,  // The folder of the volume that appears where it's mounted.
-  view: Slot<View>,
+  root: Folder,       // The folder of the volume that appears where it's mounted.
+  view: Slot<View>?,  // This is none once it's detached.
+  users: Size = 0,
 
-  // The place of its stack, and its neighbors there. A view's root has none of these.
+  // The place of its stack, and its neighbors there. A view's root and a detached mount have none.
   site: Place? = none,
   below: Slot<Mount>? = none,
   above: Slot<Mount>? = none,
@@ -83,13 +103,22 @@ pub fn Table.boot(root_name: Str, limit: MountLimit) -> (Table, TaskId) {
   view = table.views.add(View { limit })
   root = table.add_mount(Mount { storage, root: top_folder, view })
   table.views.at(view).root = root
-  task = table.tasks.add(Task { view, working: table.root_place(root) })
-  id = table.tasks.id_of(task)
-  (table, id)
+  task = table.add_task(view, table.root_place(root))
+  (table, task)
+}
+
+fn Table.add_task(edit self, view: Slot<View>, working: Place) -> TaskId {
+  @add_user(working.mount)
+  slot = @tasks.add(Task { view, working })
+  @tasks.id_of(slot)
 }
 
 fn Table.find_task(self, task: TaskId) -> Slot<Task> {
   @tasks.find(task) else fail Refusal.unknown_task
+}
+
+fn Table.view_of(self, mount: Slot<Mount>) -> Slot<View> {
+  @mounts.at(mount).view else panic("the mount is attached")
 }
 
 fn Table.root_of(self, view: Slot<View>) -> Slot<Mount> {

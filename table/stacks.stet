@@ -34,7 +34,44 @@ fn Table.insert(edit self, mount: Slot<Mount>, place: Place) {
   @siblings.add(edit @mounts.at(site.mount).inner, mount)
 }
 
+// Takes a mount out of its stack, if it's in one. Any mounts that covered it move down.
+fn Table.unlink(edit self, mount: Slot<Mount>) {
+  edit entry = @mounts.at(mount)
+  site = entry.site.take() else return
+  (below, above) = (entry.below.take(), entry.above.take())
+  @siblings.remove(edit @mounts.at(site.mount).inner, mount)
+
+  if below is some(lower) { @mounts.at(lower).above = above }
+  if above is some(upper) { @mounts.at(upper).below = below }
+  match (below, above) {
+    (none, none) => _ = @stacks.swap_remove(site)
+    (none, some(upper)) => @stacks[site].bottom = upper
+    (some(lower), none) => @stacks[site].top = lower
+    (some(_), some(_)) => {}
+  }
+}
+
 // Returns the mount that's directly on a place.
 fn Table.mounted_on(self, place: Place) -> Slot<Mount>? {
   if @site_of(place) == place { @stacks.get(place)?.bottom } else { @mounts.at(place.mount).above }
+}
+
+// Lists a mount and all the mounts inside it. Each comes after the one that it's in, and after
+// those that are below it in its stack. It isn't recursive, since mounts can nest to any depth.
+fn Table.subtree(self, top: Slot<Mount>) -> List<Slot<Mount>> {
+  var found: List<Slot<Mount>> = [top], done = 0
+  while done < found.size {
+    for bottom in @siblings.items(@mounts.at(found[done]).inner) {
+      if @mounts.at(bottom).below is not none { continue }
+      var next = some(bottom)
+      while next is some(mount) {
+        found.push(mount)
+        next = @mounts.at(mount).above
+      }
+    }
+
+    done += 1
+  }
+
+  found
 }

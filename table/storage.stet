@@ -12,6 +12,18 @@ pub fn Table.volume_name(self, volume: VolumeId) -> Str fails Refusal {
   @storage.at(@find_storage(volume)).volume.name
 }
 
+// Returns how many mounts of a volume are alive, in any view or detached. At 0, it's safe to
+// unplug.
+pub fn Table.mount_count(self, volume: VolumeId) -> Size fails Refusal {
+  @storage.at(@find_storage(volume)).mount_count
+}
+
+// Forgets a volume and its folders. It's refused while any mount of the volume is alive.
+pub fn Table.remove_volume(edit self, volume: VolumeId) fails Refusal {
+  if @mount_count(volume) > 0 { fail :busy }
+  _ = @storage.remove(@find_storage(volume))
+}
+
 fn Table.find_storage(self, volume: VolumeId) -> Slot<Storage> {
   @storage.find(volume) else fail Refusal.unknown_volume
 }

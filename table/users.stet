@@ -1,0 +1,58 @@
+// Who is using each mount, and how long a mount lives.
+
+part of mounts
+
+// Moves a task's working folder. The task is a user of the mount that its working folder is in.
+pub fn Table.change_folder(edit self, task: TaskId, path: Str) fails Refusal {
+  mover = @find_task(task)
+  place = @walk(mover, path)
+  @add_user(place.mount)
+  left = replace(edit @tasks.at(mover).working, place)
+  @drop_user(left.mount)
+}
+
+// Becomes a user of the mount that a path leads into, as an open file does. A hold doesn't belong
+// to the task, and lasts until it's released.
+pub fn Table.hold(edit self, task: TaskId, path: Str) -> HoldId fails Refusal {
+  place = @walk(@find_task(task), path)
+  @add_user(place.mount)
+  slot = @holds.add(Hold { place })
+  @holds.id_of(slot)
+}
+
+// Ends a hold. A second release is refused, so it can't take away another user's count.
+pub fn Table.release(edit self, hold: HoldId) fails Refusal {
+  slot = @find_hold(hold)
+  @drop_user(@holds.remove(slot).place.mount)
+}
+
+// Returns the folder that's held, even if its mount has been covered or detached.
+pub fn Table.held(self, hold: HoldId) -> Location fails Refusal {
+  @location(@holds.at(@find_hold(hold)).place)
+}
+
+// Returns how many working folders and holds are in a mount, or none once it has been freed.
+pub fn Table.users(self, mount: MountId) -> Size? { @mounts.at(try @mounts.find(mount)).users }
+
+// Whether a mount is in a view.
+pub fn Table.is_attached(self, mount: MountId) -> Bool {
+  @mounts.find(mount) is some(slot) and @mounts.at(slot).view is not none
+}
+
+fn Table.find_hold(self, hold: HoldId) -> Slot<Hold> {
+  @holds.find(hold) else fail Refusal.unknown_hold
+}
+
+fn Table.add_user(edit self, mount: Slot<Mount>) { @mounts.at(mount).users += 1 }
+
+fn Table.drop_user(edit self, mount: Slot<Mount>) {
+  @mounts.at(mount).users -= 1
+  @free_if_unused(mount)
+}
+
+// This is the only place where a mount is freed.
+fn Table.free_if_unused(edit self, mount: Slot<Mount>) {
+  if @mounts.at(mount).users > 0 or @mounts.at(mount).view is not none { return }
+  freed = @mounts.remove(mount)
+  @storage.at(freed.storage).mount_count -= 1
+}
