@@ -20,6 +20,25 @@ fn Table.check_room(self, view: Slot<View>, added: Int) {
   if added > limit - size { fail Refusal.over_limit(@views.id_of(view), limit) }
 }
 
+// Copies a tree of mounts into a view, and lists the copies in the same order. It's left to the
+// caller to put the first one somewhere.
+fn Table.copy_tree(edit self, originals: [Branch], view: Slot<View>) -> List<Branch> {
+  var copies = List<Branch>()
+  copies.reserve(originals.size)
+  for at, branch in originals {
+    Mount { storage, root, site, .. } = @mounts.at(branch.mount)
+    mount = @add_mount(Mount { storage, root, view })
+    if at > 0 {
+      folder = site?.folder else panic("a mount that's inside another has a site")
+      @insert(mount, @topmost(Place { mount: copies[branch.host].mount, folder }))
+    }
+
+    copies.push(Branch { mount, host: branch.host })
+  }
+
+  copies
+}
+
 // Stores a new mount, and counts it in its view and its volume.
 fn Table.add_mount(edit self, take mount: Mount) -> Slot<Mount> {
   @storage.at(mount.storage).mount_count += 1

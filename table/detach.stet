@@ -12,7 +12,7 @@ pub fn Table.unmount(edit self, task: TaskId, path: Str) fails Refusal {
 // Removes the topmost mount at a path and all the mounts inside it, even if they're in use. Each
 // one that has users lives on by itself, in no view, until the last of them leaves.
 pub fn Table.detach(edit self, task: TaskId, path: Str) fails Refusal {
-  @detach_all(@subtree(@removable_mount(task, path)))
+  @detach_all(@subtree(@removable_mount(task, path)).map(branch => branch.mount))
 }
 
 fn Table.removable_mount(self, task: TaskId, path: Str) -> Slot<Mount> {

@@ -56,22 +56,31 @@ fn Table.mounted_on(self, place: Place) -> Slot<Mount>? {
   if @site_of(place) == place { @stacks.get(place)?.bottom } else { @mounts.at(place.mount).above }
 }
 
+// Returns the place that a mount is directly on.
+fn Table.mount_point(self, mount: Slot<Mount>) -> Place? {
+  if @mounts.at(mount).below is some(lower) { @root_place(lower) } else { @mounts.at(mount).site }
+}
+
+// One mount in the list of a tree. `host` is the position of the mount that its site is in, and
+// means nothing for the first.
+type Branch { mount: Slot<Mount>, host: u32 = 0 }
+
 // Lists a mount and all the mounts inside it. Each comes after the one that it's in, and after
 // those that are below it in its stack. It isn't recursive, since mounts can nest to any depth.
-fn Table.subtree(self, top: Slot<Mount>) -> List<Slot<Mount>> {
-  var found: List<Slot<Mount>> = [top], done = 0
-  while done < found.size {
-    for bottom in @siblings.items(@mounts.at(found[done]).inner) {
+fn Table.subtree(self, top: Slot<Mount>) -> List<Branch> {
+  var tree: List<Branch> = [Branch { mount: top }], host: u32 = 0
+  while host < tree.size {
+    for bottom in @siblings.items(@mounts.at(tree[host].mount).inner) {
       if @mounts.at(bottom).below is not none { continue }
       var next = some(bottom)
       while next is some(mount) {
-        found.push(mount)
+        tree.push(Branch { mount, host })
         next = @mounts.at(mount).above
       }
     }
 
-    done += 1
+    host += 1
   }
 
-  found
+  tree
 }

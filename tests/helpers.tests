@@ -19,3 +19,10 @@ pub fn plug(edit table: Table, task: TaskId, name: Str, path: Str) -> MountId {
 pub fn seen(table: Table, task: TaskId, path: Str) -> Text {
   table.describe(table.resolve(task, path))
 }
+
+// All the mounts of a task's view, such as "/=disk:/ /mnt=usb:/". They're sorted by path, and each
+// stack is listed from the bottom.
+pub fn layout(table: Table, task: TaskId) -> Text {
+  infos = table.list(task).sorted_by(info => info.path[..])
+  infos.map(info => "{info.path}={table.describe(info.root)}").join(" ")
+}
