@@ -8,8 +8,8 @@ import ./support/arena { Arena, Id, Slot }
 import ./support/chains { Chain, Chains }
 import ./volumes { Volume, top_folder }
 
-part table/attach, table/detach, table/inspect, table/paths, table/stacks, table/storage
-part table/tasks, table/users
+part table/attach, table/detach, table/groups, table/inspect, table/paths, table/stacks
+part table/storage, table/tasks, table/users
 
 // An id prints as a small number, which its table never gives out again. It only has a meaning in
 // that table.
@@ -18,6 +18,7 @@ pub type ViewId = Id<View>
 pub type MountId = Id<Mount>
 pub type VolumeId = Id<Storage>
 pub type HoldId = Id<Hold>
+pub type GroupId = Id<Group>
 
 // A folder's number in its volume, like an inode number.
 pub type Folder = volumes.Folder
@@ -59,12 +60,15 @@ pub type Table {
   views: Arena<View> = Arena.new(),
   mounts: Arena<Mount> = Arena.new(),
   holds: Arena<Hold> = Arena.new(),
+  groups: Arena<Group> = Arena.new(),
 
   // What's mounted at each place, in all views.
   stacks: Map<Place, Stack> = Map(),
 
-  // The links of each mount's `inner`.
+  // The links of each mount's `inner`, each group's `peers` and `followers`, and its `subgroups`.
   siblings: Chains<Mount> = Chains.new(),
+  members: Chains<Mount> = Chains.new(),
+  sibling_groups: Chains<Group> = Chains.new(),
 }
 
 // `mount_count` includes the detached mounts that are still alive.
@@ -89,6 +93,7 @@ type Mount {
   root: Folder,       // The folder of the volume that appears where it's mounted.
   view: Slot<View>?,  // This is none once it's detached.
   users: Size = 0,
+  link: Link = :private,
 
   // The place of its stack, and its neighbors there. A view's root and a detached mount have none.
   site: Place? = none,
@@ -96,6 +101,17 @@ type Mount {
   above: Slot<Mount>? = none,
 
   inner: Chain<Mount> = Chain.new(),  // The mounts whose site is in this one.
+}
+
+type Link = private | peer(Slot<Group>) | follower(Slot<Group>)
+
+// Mounts that all spread changes to each other. It always has at least one peer. Groups form trees
+// by their sources, and a change only ever goes down such a tree.
+type Group {
+  source: Slot<Group>? = none,
+  peers: Chain<Mount> = Chain.new(),
+  followers: Chain<Mount> = Chain.new(),  // Those that pass nothing on.
+  subgroups: Chain<Group> = Chain.new(),  // The groups whose source this is.
 }
 
 // Makes a table with one task, whose view has one private mount: an empty volume, at "/".

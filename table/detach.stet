@@ -29,6 +29,7 @@ fn Table.detach_all(edit self, leaving: [Slot<Mount>]) {
   for mount in leaving {
     view = @mounts.at(mount).view.take() else panic("only an attached mount is detached")
     @views.at(view).size -= 1
+    _ = @leave(mount)
     @free_if_unused(mount)
   }
 }
