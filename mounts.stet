@@ -8,8 +8,8 @@ import ./support/arena { Arena, Id, Slot }
 import ./support/chains { Chain, Chains }
 import ./volumes { Volume, top_folder }
 
-part table/attach, table/detach, table/groups, table/inspect, table/paths, table/stacks
-part table/storage, table/tasks, table/users
+part table/attach, table/detach, table/groups, table/inspect, table/paths, table/spread
+part table/stacks, table/storage, table/tasks, table/users
 
 // An id prints as a small number, which its table never gives out again. It only has a meaning in
 // that table.
@@ -49,7 +49,7 @@ Refusal is Shown {
       :detached => "that folder is in a detached mount"
       :view_root => "a view's root can't be unmounted"
       :busy => "it's still in use"
-      :over_limit(view, limit) => "view {view} would have more than its limit of {limit} mounts"
+      :over_limit(view, limit) => "view {view} would have more mounts than its limit of {limit}"
     }
   }
 }

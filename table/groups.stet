@@ -27,16 +27,21 @@ pub fn Table.set_propagation(
 
 fn Table.relink(edit self, mount: Slot<Mount>, how: Propagation) {
   match how {
-    :shared => if @mounts.at(mount).link is not :peer(_) {
-      group = @add_group(source: @leave(mount))
-      @join(mount, :peer(group))
-    }
+    :shared => _ = @make_shared(mount)
     :follower => {
       group = @leave(mount)
       @join(mount, following(group))
     }
     :private => _ = @leave(mount)
   }
+}
+
+// Returns the mount's peer group, which is new unless it was shared already.
+fn Table.make_shared(edit self, mount: Slot<Mount>) -> Slot<Group> {
+  if @mounts.at(mount).link is :peer(group) { return group }
+  fresh = @add_group(source: @leave(mount))
+  @join(mount, :peer(fresh))
+  fresh
 }
 
 fn following(source: Slot<Group>?) -> Link {

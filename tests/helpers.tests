@@ -8,6 +8,13 @@ pub fn boot(limit: MountLimit = 100) -> Host {
   Host { table, task }
 }
 
+// The same, with a root that's shared.
+pub fn boot_shared(limit: MountLimit = 100) -> Host {
+  var host = boot(limit)
+  host.table.set_propagation(host.task, "/", :shared)
+  host
+}
+
 // Mounts a new volume, and first makes its mount point if that's missing.
 pub fn plug(edit table: Table, task: TaskId, name: Str, path: Str) -> MountId {
   table.make_folders(task, path)

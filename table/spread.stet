@@ -1,0 +1,89 @@
+// Spreading new mounts to peers and followers. All of it is planned first, without changing the
+// table, so that a view with no room is found before anything has to be undone.
+
+part of mounts
+
+// A mount that will get a copy, which will be a peer or a follower of one of the plan's tiers.
+type Stop { mount: Slot<Mount>, tier: u32, is_peer: Bool }
+
+// The copies are linked as the mounts that get them are. A tier stands for a group that has a peer
+// which gets a copy, and tier 0 is the target's own. `sources` has the earlier tier that each
+// follows, which for tier 0 means nothing.
+type Plan { stops: List<Stop> = [], sources: List<u32> = [] }
+
+// Finds the mounts that a new tree at `target` spreads to, and checks that every view has room.
+fn Table.plan(self, target: Place, tree_size: Size) -> Plan {
+  own_view = @view_of(target.mount)
+  @check_room(own_view, tree_size)
+  :peer(origin) = @mounts.at(target.mount).link else return Plan {}
+
+  plan = @find_stops(target, origin)
+  var added = Map.of_pairs([(own_view, Int(tree_size))])
+  for stop in plan.stops { added.get_or_insert(@view_of(stop.mount), 0) += tree_size }
+  for view, count in added { @check_room(view, count) }
+  plan
+}
+
+fn Table.check_room(self, view: Slot<View>, added: Int) {
+  View { size, limit, .. } = @views.at(view)
+  if added > limit - size { fail Refusal.over_limit(@views.id_of(view), limit) }
+}
+
+// Goes down from the target's group. A group in which no peer shows the folder gets no tier, and
+// what follows it gets its copies from the tier above.
+fn Table.find_stops(self, target: Place, origin: Slot<Group>) -> Plan {
+  var plan = Plan { sources: [0] }, pending: List<(Slot<Group>, u32)> = [(origin, 0)]
+  while pending.pop() is some((slot, upstream)) {
+    group = @groups.at(slot)
+    var tier = upstream
+    for mount in @members.items(group.peers) {
+      if mount == target.mount or not @shows(mount, target) { continue }
+      if slot != origin and tier == upstream {
+        tier = u32(plan.sources.size)
+        plan.sources.push(upstream)
+      }
+
+      plan.stops.push(Stop { mount, tier, is_peer: true })
+    }
+
+    for mount in @members.items(group.followers) {
+      if @shows(mount, target) { plan.stops.push(Stop { mount, tier, is_peer: false }) }
+    }
+
+    for subgroup in @sibling_groups.items(group.subgroups) { pending.push((subgroup, tier)) }
+  }
+
+  plan
+}
+
+// Whether a mount shows the folder of a place in one that it's linked to. Linked mounts have the
+// same volume, but each may show just a part of it.
+fn Table.shows(self, mount: Slot<Mount>, place: Place) -> Bool {
+  root = @mounts.at(mount).root
+  root == @mounts.at(place.mount).root or @volume_of(mount).is_within(place.folder, root)
+}
+
+// Puts a new tree at its target, and a copy of it at each of the plan's stops.
+fn Table.attach(edit self, tree: [Branch], target: Place, plan: Plan) {
+  @insert(tree[0].mount, target)
+  if plan.sources.is_empty() { return }
+
+  // Each tier has a group for each mount of the tree, at `tier * tree.size + position`.
+  var groups = List<Slot<Group>>()
+  for branch in tree { groups.push(@make_shared(branch.mount)) }
+  for source in plan.sources[1..] {
+    for i in 0..tree.size {
+      groups.push(@add_group(source: groups[source * tree.size + i]))
+    }
+  }
+
+  for stop in plan.stops {
+    copies = @copy_tree(tree, @view_of(stop.mount))
+    for i, branch in copies {
+      group = groups[stop.tier * tree.size + i]
+      @join(branch.mount, if stop.is_peer { :peer(group) } else { :follower(group) })
+    }
+
+    @insert(copies[0].mount, Place { ..target, mount: stop.mount })
+  }
+}
