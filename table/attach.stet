@@ -18,6 +18,37 @@ pub fn Table.mount(edit self, task: TaskId, volume: VolumeId, path: Str) -> Moun
   @mounts.id_of(mount)
 }
 
+// Makes the folder at `source` appear at `path` too, with the mounts inside it. Each copy has the
+// same peers and source as its original, and the tree then spreads as a new mount does.
+//
+// Careful: with `recursive: false`, the copy shows the folders that those mounts cover.
+pub fn Table.bind(
+  edit self,
+  task: TaskId,
+  source: Str,
+  path: Str,
+  recursive: Bool = true,
+) -> MountId fails Refusal {
+  asker = @find_task(task)
+  shown = @walk_attached(asker, source)
+  target = @topmost(@walk_attached(asker, path))
+  originals: List<Branch> = if recursive {
+    @subtree(shown.mount, inside: shown.folder)
+  } else {
+    [Branch { mount: shown.mount }]
+  }
+
+  plan = @plan(target, originals.size)
+
+  tree = @copy_tree(originals, @view_of(target.mount))
+  for i, original in originals { @join(tree[i].mount, @mounts.at(original.mount).link) }
+  family = @new_family()
+  edit top = @mounts.at(tree[0].mount)
+  (top.root, top.family) = (shown.folder, family)
+  @attach(tree, target, plan)
+  @mounts.id_of(tree[0].mount)
+}
+
 fn Table.new_family(edit self) -> Int {
   @last_family += 1
   @last_family

@@ -67,11 +67,14 @@ type Branch { mount: Slot<Mount>, host: u32 = 0 }
 
 // Lists a mount and all the mounts inside it. Each comes after the one that it's in, and after
 // those that are below it in its stack. It isn't recursive, since mounts can nest to any depth.
-fn Table.subtree(self, top: Slot<Mount>) -> List<Branch> {
+//
+// With `inside`, a folder of `top`, it leaves out what's mounted on that folder or outside it.
+fn Table.subtree(self, top: Slot<Mount>, inside: Folder? = none) -> List<Branch> {
   var tree: List<Branch> = [Branch { mount: top }], host: u32 = 0
   while host < tree.size {
     for bottom in @siblings.items(@mounts.at(tree[host].mount).inner) {
       if @mounts.at(bottom).below is not none { continue }
+      if host == 0 and inside is some(folder) and not @is_sited_inside(bottom, folder) { continue }
       var next = some(bottom)
       while next is some(mount) {
         tree.push(Branch { mount, host })
@@ -83,4 +86,10 @@ fn Table.subtree(self, top: Slot<Mount>) -> List<Branch> {
   }
 
   tree
+}
+
+fn Table.is_sited_inside(self, mount: Slot<Mount>, folder: Folder) -> Bool {
+  @mounts.at(mount).site is some(site)
+    and site.folder != folder
+    and @volume_of(site.mount).is_within(site.folder, folder)
 }
