@@ -48,6 +48,11 @@ pub inline fn Arena.at(self, slot: Slot<T>) -> edit T {
 
 pub fn Arena.id_of(self, slot: Slot<T>) -> Id<T> { Id { slot, number: @entries[u32(slot)].number } }
 
+// Returns the id that the next record will get, if none is removed first.
+pub fn Arena.next_id(self) -> Id<T> {
+  Id { slot: @vacant.last() else Slot<T>(u32(@entries.size)), number: @last_number + 1 }
+}
+
 // Returns none if the id's record has been removed.
 pub fn Arena.find(self, id: Id<T>) -> Slot<T>? {
   entry = try @entries.get(u32(id.slot))

@@ -16,3 +16,11 @@ test "a steady turnover needs no more memory" {
   for n in 0..1000 { _ = numbers.remove(numbers.add(n)) }
   expect numbers.entries.size == 1
 }
+
+test "the next id is known beforehand" {
+  var numbers = Arena<Int>.new()
+  if each(false, true) { _ = numbers.remove(numbers.add(1)) }
+  next = numbers.next_id()
+  slot = numbers.add(2)
+  expect numbers.id_of(slot) == next
+}

@@ -77,8 +77,17 @@ fn Table.attach(edit self, tree: [Branch], target: Place, plan: Plan) {
     }
   }
 
+  start = @groups.id_of(@mounts.at(target.mount).link.group() else panic("the target is shared"))
   for stop in plan.stops {
-    copies = @copy_tree(tree, @view_of(stop.mount))
+    view = @view_of(stop.mount)
+    arrived_in = @views.id_of(view)
+    route: Route = if stop.tier == 0 and stop.is_peer {
+      :to_peer(start)
+    } else {
+      :to_follower(start)
+    }
+
+    copies = @copy_tree(tree, view, origin => Origin { ..origin, route, arrived_in })
     for i, branch in copies {
       group = groups[stop.tier * tree.size + i]
       @join(branch.mount, if stop.is_peer { :peer(group) } else { :follower(group) })

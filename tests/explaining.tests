@@ -1,0 +1,39 @@
+import ./helpers { Host, boot, boot_shared, plug }
+
+test "a mount that a task asked for is explained by its request" {
+  var Host { table, task } = boot()
+  usb = plug(edit table, task, "usb", "/mnt")
+  for path in ["/mnt/photos", "/all"] { table.make_folders(task, path) }
+  _ = table.bind(task, "/", "/all")
+  expect table.why(task, "/").request.task == task
+  expect "{table.why(task, "/")}" == "task 1 booted with it as the root of view 1"
+  expect "{table.why(task, "/mnt/photos")}" == "task 1 mounted it on /mnt in view 1"
+  expect "{table.why(task, each("/all", "/all/mnt"))}" == "task 1 bound / on /all in view 1"
+  table.unmount(task, "/mnt")
+  expect table.explain(usb) is none
+}
+
+test "a mount that spread says where from, even after that view has gone" {
+  var Host { table, task } = boot_shared()
+  (peer, follower) = (table.fork(task, :copy_view), table.fork(task, :follow))
+  if each(false, true) { table.set_propagation(follower, "/", :shared) }
+  _ = plug(edit table, peer, "usb", "/mnt")
+  table.exit(peer)
+
+  asked = "task 2 mounted it on /mnt in view 2"
+  expect "{table.why(task, "/mnt")}" == "{asked}; it spread to a peer of group 1 in view 1"
+  expect "{table.why(follower, "/mnt")}" == "{asked}; it flowed to a follower of group 1 in view 3"
+}
+
+test "a fork's copy says how the original came, and which fork made it" {
+  var Host { table, task } = boot_shared()
+  follower = table.fork(task, :follow)
+  _ = plug(edit table, task, "usb", "/mnt")
+  child = table.fork(follower, :isolate)
+  grandchild = table.fork(child, :copy_view)
+
+  came = "{table.why(follower, "/mnt")}"
+  expect "{table.why(child, "/mnt")}" == "{came}; task 2 forked with a copy of view 2"
+  expect "{table.why(grandchild, "/mnt")}"
+    == "{came}; forks carried it to view 3; task 3 forked with a copy of view 3"
+}
