@@ -88,7 +88,8 @@ fn table_rows(world: World) -> List<Row> {
         "view {world.table.view(id).id.number - 1}"
       }
 
-      keys[info.id] = "{under} {info.path}"
+      path = world.table.path_of(info.id) else panic("it's listed")
+      keys[info.id] = "{under} {path}"
       row = table_row(world, keys, info.root)
       listed.push(Row {
         ..row,

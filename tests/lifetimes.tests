@@ -44,6 +44,7 @@ test "a detached mount lives until its last user leaves" {
 
   table.detach(task, "/mnt")
   expect seen(table, task, "/mnt") == "disk:/mnt" and not table.is_attached(usb)
+  expect table.path_of(usb) is none
   expect table.users(usb) == 3 and table.describe(table.held(first)) == "usb:/photos"
   expect seen(table, task, "photos") == "usb:/photos" and seen(table, task, "..") == "usb:/"
 

@@ -85,7 +85,7 @@ pub fn World.draw(self, edit rng: Rng, actors: [Int]) -> Step {
   task = pick(edit rng, if rng.chance(0.02) { actors } else { running })
   path = any_path(edit rng)
   mounted = if running.has(task) and rng.chance(0.9) {
-    pick(edit rng, @table.list(@tasks[task])).path
+    @table.path_of(pick(edit rng, @table.list(@tasks[task])).id) else panic("it's listed")
   } else {
     path
   }
