@@ -14,6 +14,8 @@ Location is Equal
 // Follows a path, from the task's root if it starts with "/", and otherwise from its working
 // folder.
 pub fn Table.resolve(self, task: TaskId, path: Str) -> Location fails Refusal {
+  claim never allocates
+
   @location(@walk(@find_task(task), path))
 }
 
