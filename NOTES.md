@@ -9,10 +9,24 @@ SPEC.md is a brief, so these were decided here. Where it's silent, the package f
 - **Who counts as a user?** Each task whose working folder is in the mount, and each hold on a folder in it.
 
 ## Rules that must always hold
-1. A drive that I attach under a shared mount shows up in all its peers and followers that show that folder, and goes away there when I unmount it, unless something is still mounted inside it there.
+1. A drive that I attach under a shared mount shows up in all its peers and followers that show that folder, and my unmount spreads the same way.
 2. Nothing that I mount or unmount in a follower ever changes what its source sees.
 3. Nothing that's mounted elsewhere ever appears in my private tree, and nothing that I mount there gets out.
 4. No view ever has more mounts than its limit. An operation that's refused, for that or any other reason, changes nothing anywhere.
 5. A detached mount keeps working for as long as anyone uses it, and is freed exactly when its last user leaves.
 6. A path leads to the topmost mount at each step, in my own view.
 7. When I ask why a mount is there, I'm told who really asked for it, and how it reached me.
+
+## Other rules
+- An unmount removes a copy only if it's directly on a peer or follower of the named mount's parent, and everything inside it goes too. It's the parent's link that counts, so a copy that was made private still goes.
+- A mount that arrives where there's one already goes underneath it. When a copy is removed, what covered it stays at that path.
+- When a group loses its last peer, its followers follow its source, or no longer follow anything if it had none.
+- A follower that's made shared starts a group of its own, and goes on following.
+- A new mount is shared if it's put in a shared one, and otherwise private. A bind has its original's peers and source, even inside a follower or a private mount.
+- `set_propagation` doesn't reach the mounts that are covered at its path. A fork's `:follow` and `:isolate` apply to every mount.
+- The end of a view unmounts nothing in any other.
+- A limit counts the view's root and covered mounts, but not detached ones. A copied view starts with its parent's limit, and a limit can't be set below the view's size.
+- A detached tree falls apart: each mount lives only for its own users, and `..` stops at its root. Nothing can be mounted in one or bound from it.
+- A hold belongs to no task. It isn't copied by a fork or ended by an exit.
+- An empty path is refused. Names are compared byte for byte.
+- An explanation gives paths as the task wrote them, and of several forks names only the last.
