@@ -28,6 +28,7 @@ test "the table agrees with the model over many fixed runs" {
 
 fn compare(seed: u32) {
   var rng = random.new(seed), world = World.new(), model = Model.new()
+  var table_groups = Map<Int, ()>(), model_groups = Map<Int, ()>()
   for _ in 0..100 {
     step = world.draw(edit rng, world.running())
     refusal = world.attempt(step)
@@ -43,7 +44,8 @@ fn compare(seed: u32) {
       expect expected is some(refused) and refused.full.has(view.number - 1)
     }
 
-    expect renumbered(table_rows(world)) == renumbered(model_rows(model))
+    rows = renumbered(table_rows(world), edit table_groups)
+    expect rows == renumbered(model_rows(model), edit model_groups)
     for volume, id in world.volumes {
       alive = List
         .filled_by(model.mounts.size, i => i)
@@ -67,12 +69,14 @@ fn reason_of(refusal: Refusal) -> Text {
   }
 }
 
-// Numbers the groups in the order that they first appear.
-fn renumbered(rows: [Row]) -> List<Row> {
-  var numbers = Map<Int, ()>()
+// Numbers the groups in the order that they first appear in a run. The numbers are kept from call
+// to call, since an explanation can name a group that has gone.
+fn renumbered(rows: [Row], edit numbers: Map<Int, ()>) -> List<Row> {
   rows.map(row => {
     group = row.group.map(each => numbers.position_or_insert(each, ()))
-    Row { ..row, group, source: row.source.map(each => numbers.position_or_insert(each, ())) }
+    source = row.source.map(each => numbers.position_or_insert(each, ()))
+    through = row.story.through.map(each => numbers.position_or_insert(each, ()))
+    Row { ..row, group, source, story: Story { ..row.story, through } }
   })
 }
 
@@ -137,6 +141,10 @@ fn story_of(why: Explanation) -> Story {
       :direct => "direct"
       :to_peer(_) => "peer"
       :to_follower(_) => "follower"
+    },
+    through: match why.route {
+      :direct => none
+      :to_peer(group) | :to_follower(group) => group.number
     },
     arrived_in: why.arrived_in.number - 1,
     forked: why.forked.map(fork => (fork.parent.number - 1, fork.from.number - 1)),

@@ -25,6 +25,22 @@ test "a mount that spread says where from, even after that view has gone" {
   expect "{table.why(follower, "/mnt")}" == "{asked}; it flowed to a follower of group 1 in view 3"
 }
 
+test "a route names the group that was mounted in, and not one above or below it" {
+  var Host { table, task } = boot_shared()
+  middle = table.fork(task, :follow)
+  table.set_propagation(middle, "/", :shared)
+  (peer, bottom) = (table.fork(middle, :copy_view), table.fork(middle, :follow))
+  table.set_propagation(bottom, "/", :shared)
+  groups = [task, middle, bottom].map(each => table.list(each)[0].group else panic("it's shared"))
+
+  _ = plug(edit table, middle, "usb", "/usb")
+  expect table.why(peer, "/usb").route == :to_peer(groups[1])
+  expect table.why(bottom, "/usb").route == :to_follower(groups[1])
+
+  _ = plug(edit table, task, "card", "/card")
+  expect table.why(each(middle, peer, bottom), "/card").route == :to_follower(groups[0])
+}
+
 test "a fork's copy says how the original came, and which fork made it" {
   var Host { table, task } = boot_shared()
   follower = table.fork(task, :follow)

@@ -12,6 +12,7 @@ pub data Story {
   view: Int,
   action: Text,
   route: Text,
+  through: Int? = none,  // The group that a route names.
   arrived_in: Int,
   forked: (Int, Int)? = none,
 }
@@ -289,6 +290,7 @@ fn Model.attach(edit self, take tree: List<Mount>, target: Spot, story: Story) {
       copies[i].story = Story {
         ..story,
         route: if own == origin { "peer" } else { "follower" },
+        through: origin,
         arrived_in: view,
       }
 
