@@ -4,6 +4,7 @@
 
 pub module
 
+import cost
 import ./support/arena { Arena, Id, Slot }
 import ./support/chains { Chain, Chains }
 import ./volumes { Volume, top_folder }
