@@ -19,12 +19,27 @@ Id<T> is Shown {
 type Entry<T: Owned> { number: Int, value: T? }
 
 pub type Arena<T: Owned> { entries: List<Entry<T>>, vacant: List<Slot<T>>, last_number: Int }
+  // A slot is only reused once it's empty, and only by one record.
+  claim every slot in @vacant {
+    u32(slot) < @entries.size and @entries[u32(slot)].value is none
+  }
+  claim every j in 0..@vacant.size {
+    every i in 0..j { @vacant[i] != @vacant[j] }
+  }
+  // The next number is higher than any that's in use.
+  claim every entry in @entries { entry.number <= @last_number }
 
 pub fn Arena.new() -> Arena<T> { Arena { entries: [], vacant: [], last_number: 0 } }
 
 pub fn Arena.size(self) -> Int { @entries.size - @vacant.size }
 
 pub fn Arena.add(edit self, take value: T) -> Slot<T> {
+  claim (old self).get(result) is none and identical(@get(result), some(value))
+  claim @agrees_except(old self, result)
+
+  // No id that was ever given out finds the new record.
+  claim @number(result) > old @last_number and @last_number == @number(result)
+
   @last_number += 1
   entry = Entry<T> { number: @last_number, value }
   if @vacant.pop() is some(slot) {
@@ -37,6 +52,9 @@ pub fn Arena.add(edit self, take value: T) -> Slot<T> {
 }
 
 pub fn Arena.remove(edit self, slot: Slot<T>) -> T {
+  claim identical((old self).get(slot), some(result)) and @get(slot) is none
+  claim @agrees_except(old self, slot)
+
   value = @entries[u32(slot)].value.take() else panic("a record is removed only once")
   @vacant.push(slot)
   value
@@ -57,4 +75,27 @@ pub fn Arena.next_id(self) -> Id<T> {
 pub fn Arena.find(self, id: Id<T>) -> Slot<T>? {
   entry = try @entries.get(u32(id.slot))
   if entry.number == id.number and entry.value is not none { id.slot } else { none }
+}
+
+// The claims of this module and its users are written in these terms, which are never compiled.
+
+// The record in a slot, if there is one.
+pub spec fn Arena.get(self, slot: Slot<T>) -> T? {
+  if u32(slot) < @entries.size { @entries[u32(slot)].value } else { none }
+}
+
+// The number of a slot's latest record. A later record has a higher one.
+pub spec fn Arena.number(self, slot: Slot<T>) -> Int {
+  if u32(slot) < @entries.size { @entries[u32(slot)].number } else { 0 }
+}
+
+pub spec fn Arena.count(self, matches: fn(T) -> Bool) -> Int {
+  @entries.count(entry => entry.value is some(value) and matches(value))
+}
+
+pub spec fn Arena.agrees_except(self, other: Arena<T>, changed: Slot<T>) -> Bool {
+  every slot: Slot<T> {
+    slot == changed
+      or identical(@get(slot), other.get(slot)) and @number(slot) == other.number(slot)
+  }
 }
