@@ -89,6 +89,10 @@ pub spec fn Arena.number(self, slot: Slot<T>) -> Int {
   if u32(slot) < @entries.size { @entries[u32(slot)].number } else { 0 }
 }
 
+pub spec fn Arena.id_if_alive(self, slot: Slot<T>) -> Id<T>? {
+  if @get(slot) is none { none } else { Id { slot, number: @entries[u32(slot)].number } }
+}
+
 pub spec fn Arena.count(self, matches: fn(T) -> Bool) -> Int {
   @entries.count(entry => entry.value is some(value) and matches(value))
 }

@@ -81,6 +81,9 @@ fn Table.each_copy(self, mount: Slot<Mount>, edit searched: Set<Search>, visit: 
 
 // Takes mounts out of their views. All that's inside one of them has to be in the list too.
 fn Table.detach_all(edit self, leaving: [Slot<Mount>]) {
+  claim @keeps_counts(old self)
+  claim every slot: Slot<Mount> { @mounts.number(slot) == old @mounts.number(slot) }
+
   for mount in leaving { @unlink(mount) }
 
   // None is freed until all are unlinked, since unlinking a mount edits the one that it's in.

@@ -65,6 +65,8 @@ fn Table.shows(self, mount: Slot<Mount>, place: Place) -> Bool {
 
 // Puts a new tree at its target, and a copy of it at each of the plan's stops.
 fn Table.attach(edit self, tree: [Branch], target: Place, plan: Plan) {
+  claim @keeps_counts(old self) and @keeps_mounts(old self)
+
   @insert(tree[0].mount, target)
   if plan.sources.is_empty() { return }
 

@@ -4,6 +4,14 @@ part of mounts
 
 // Moves a task's working folder. The task is a user of the mount that its working folder is in.
 pub fn Table.change_folder(edit self, task: TaskId, path: Str) fails Refusal {
+  // The task leaves one mount's count and joins another's, and no other count changes.
+  claim if (old self).resolve(task, path) fails { fails }
+  claim if (old self).counts_users() and (old self).resolve(task, path) returns goal {
+    succeeds
+      and @working_mount(task) == goal.mount
+      and @moved_user(old self, left: (old self).working_mount(task), entered: goal.mount)
+  }
+
   mover = @find_task(task)
   place = @walk(mover, path)
   @add_user(place.mount)
@@ -14,6 +22,15 @@ pub fn Table.change_folder(edit self, task: TaskId, path: Str) fails Refusal {
 // Becomes a user of the mount that a path leads into, as an open file does. A hold doesn't belong
 // to the task, and lasts until it's released.
 pub fn Table.hold(edit self, task: TaskId, path: Str) -> HoldId fails Refusal {
+  // It adds one to the count of the mount that the path leads into, and changes no other.
+  claim if (old self).resolve(task, path) fails { fails }
+  claim if (old self).counts_users() and (old self).resolve(task, path) returns goal {
+    succeeds
+      and @held_mount(result) == goal.mount
+      and (old self).held_mount(result) is none
+      and @moved_user(old self, left: none, entered: goal.mount)
+  }
+
   place = @walk(@find_task(task), path)
   @add_user(place.mount)
   slot = @holds.add(Hold { place })
@@ -24,6 +41,9 @@ pub fn Table.hold(edit self, task: TaskId, path: Str) -> HoldId fails Refusal {
 pub fn Table.release(edit self, hold: HoldId) fails Refusal {
   claim fails == (old @holds.find(hold) is none)
   claim @holds.find(hold) is none
+  claim if (old self).counts_users() {
+    @moved_user(old self, left: (old self).held_mount(hold), entered: none)
+  }
 
   slot = @find_hold(hold)
   @drop_user(@holds.remove(slot).place.mount)
