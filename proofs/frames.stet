@@ -40,3 +40,8 @@ spec fn Table.keeps_counts(self, before: Table) -> Bool {
 spec fn Table.has_gained(self, before: Table, mount: Slot<Mount>) -> Bool {
   before.mounts.get(mount) is none and @mounts.get(mount) is not none
 }
+
+// Every mount has the site that it had, apart from one.
+spec fn Table.keeps_sites_except(self, before: Table, moved: Slot<Mount>) -> Bool {
+  every slot: Slot<Mount> { slot == moved or @site(slot) == before.site(slot) }
+}
