@@ -203,3 +203,21 @@ proof fn moving_keeps_inner_lists(
   require after.siblings.keeps_lists_apart_from(before.siblings, before.inner(host) + [mount])
   claim after.inner_lists_agree()
 }
+
+// Whether a list has all the mounts whose site is in `host`.
+spec fn Table.lists_inner(self, tree: [Branch], host: Slot<Mount>) -> Bool {
+  every mount: Slot<Mount> {
+    if @is_sited_in(mount, host) { lists(tree, mount) }
+  }
+}
+
+proof fn lists_all_inside(table: Table, tree: [Branch], top: Slot<Mount>, mount: Slot<Mount>) {
+  require lists(tree, top), every branch in tree { table.lists_inner(tree, branch.mount) }
+  decreases table.mounts.number(mount)
+  claim if table.is_inside(mount, top) { lists(tree, mount) }
+
+  if table.site(mount) is some(site)
+      and table.mounts.number(site.mount) < table.mounts.number(mount) {
+    lists_all_inside(table, tree, top, site.mount)
+  }
+}

@@ -18,7 +18,11 @@ Id<T> is Shown {
 
 type Entry<T: Owned> { number: Int, value: T? }
 
-pub type Arena<T: Owned> { entries: List<Entry<T>>, vacant: List<Slot<T>>, last_number: Int }
+pub type Arena<T: Owned> {
+  entries: List<Entry<T>>,
+  vacant: List<Slot<T>>,
+  pub readonly last_number: Int,
+}
   // A slot is only reused once it's empty, and only by one record.
   claim every slot in @vacant {
     u32(slot) < @entries.size and @entries[u32(slot)].value is none
@@ -27,7 +31,7 @@ pub type Arena<T: Owned> { entries: List<Entry<T>>, vacant: List<Slot<T>>, last_
     every i in 0..j { @vacant[i] != @vacant[j] }
   }
   // The next number is higher than any that's in use.
-  claim every entry in @entries { entry.number <= @last_number }
+  claim @last_number >= 0 and every entry in @entries { 0 < entry.number <= @last_number }
 
 pub fn Arena.new() -> Arena<T> { Arena { entries: [], vacant: [], last_number: 0 } }
 
@@ -86,6 +90,8 @@ pub spec fn Arena.get(self, slot: Slot<T>) -> T? {
 
 // The number of a slot's latest record. A later record has a higher one.
 pub spec fn Arena.number(self, slot: Slot<T>) -> Int {
+  claim 0 <= result <= @last_number
+
   if u32(slot) < @entries.size { @entries[u32(slot)].number } else { 0 }
 }
 
