@@ -195,10 +195,10 @@ proof fn moving_keeps_inner_lists(
   require before.site(mount) is none and after.is_sited_in(mount, host)
     or after.site(mount) is none and before.is_sited_in(mount, host)
   require every slot: Slot<Mount> {
-    slot == host or identical(after.mounts.get(slot)?.inner, before.mounts.get(slot)?.inner)
+    slot == host or identical(after.inner_list(slot), before.inner_list(slot))
   }
 
-  require after.mounts.get(host) is some(entry) and after.siblings.has_list(entry.inner)
+  require after.siblings.has_list(after.inner_list(host))
   require every slot: Slot<Mount> { after.inner(host).has(slot) == after.is_sited_in(slot, host) }
   require after.siblings.keeps_lists_apart_from(before.siblings, before.inner(host) + [mount])
   claim after.inner_lists_agree()
@@ -219,5 +219,53 @@ proof fn lists_all_inside(table: Table, tree: [Branch], top: Slot<Mount>, mount:
   if table.site(mount) is some(site)
       and table.mounts.number(site.mount) < table.mounts.number(mount) {
     lists_all_inside(table, tree, top, site.mount)
+  }
+}
+
+proof fn is_inside_root(table: Table, mount: Slot<Mount>) {
+  require table.has_trees(), table.has_roots()
+  decreases table.mounts.number(mount)
+  claim if table.home(mount) is some(view) {
+    table.root(view) is some(root) and table.is_inside(mount, root)
+  }
+
+  if table.site(mount) is some(site) { is_inside_root(table, site.mount) }
+}
+
+spec fn Table.blockers_of(self, host: Slot<Mount>, gone: [Slot<Mount>]) -> Int {
+  claim if gone.is_empty() { result == @inner(host).size }
+  claim if result == 0 {
+    every mount in @inner(host) { gone.has(mount) }
+  }
+
+  @inner(host).count(mount => not gone.has(mount))
+}
+
+spec fn Table.counts_blockers(self, blockers: Blockers, gone: [Slot<Mount>]) -> Bool {
+  if @has_trees() {
+    every host: Slot<Mount> {
+      if blockers.get(host) is some(count) { count == @blockers_of(host, gone) }
+    }
+  }
+}
+
+proof fn one_blocker_goes(table: Table, gone: [Slot<Mount>], mount: Slot<Mount>) {
+  require table.has_trees(), not gone.has(mount)
+  claim every host: Slot<Mount> {
+    table.blockers_of(host, gone + [mount])
+      == table.blockers_of(host, gone) - Int(table.is_sited_in(mount, host))
+  } by {
+    inner = table.inner(host)
+    prove has_no_repeats(inner) and inner.has(mount) == table.is_sited_in(mount, host)
+    if inner.find(mount) is some(at) {
+      count_differs_at(
+        inner,
+        at,
+        slot => not (gone + [mount]).has(slot),
+        slot => not gone.has(slot),
+      )
+    } else {
+      count_same(inner, slot => not (gone + [mount]).has(slot), slot => not gone.has(slot))
+    }
   }
 }
