@@ -170,3 +170,11 @@ proof fn removing_keeps_groups(before: Table, after: Table, group: Slot<Group>) 
   prove after.members_agree()
   prove after.subgroups_agree()
 }
+
+// At most, groups have been added.
+spec fn Table.keeps_old_groups(self, before: Table) -> Bool {
+  every group: Slot<Group> {
+    before.groups.get(group) is none
+      or @groups.get(group) is not none and @groups.number(group) == before.groups.number(group)
+  }
+}

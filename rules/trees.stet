@@ -110,5 +110,3 @@ spec fn Table.has_roots(self) -> Bool {
       if @home(mount) is some(view) and @site(mount) is none { @root(view) == mount }
     }
 }
-
-spec fn Table.is_sound(self) -> Bool { @has_trees() and @has_roots() }
