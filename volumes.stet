@@ -16,6 +16,12 @@ pub type Volume {
   names: Map<Text, ()>,
   children: Map<(Folder, u32), Folder>,
 }
+  // The folders form a tree, in which each comes after its parent and is one deeper.
+  claim @entries.first()?.depth == 0
+  claim every i in 1..@entries.size {
+    parent = u32(@entries[i].parent)
+    parent < i and @entries[i].depth == @entries[parent].depth + 1
+  }
 
 pub fn Volume.new(name: Str) -> Volume {
   Volume {
@@ -48,10 +54,35 @@ fn Volume.depth(self, folder: Folder) -> u32 { @entries[u32(folder)].depth }
 
 // Whether `folder` is `outer`, or is anywhere inside it.
 pub fn Volume.is_within(self, folder: Folder, outer: Folder) -> Bool {
+  claim result == @lies_within(folder, outer)
+
   if outer == top_folder { return true }
   var at = folder
-  for _ in @depth(outer)..@depth(folder) { at = @parent(at) }
+  for step in @depth(outer)..@depth(folder) {
+    invariant u32(at) < @entries.size
+      and @entries[u32(at)].depth == @depth(folder) - (step - @depth(outer))
+    invariant @lies_within(at, outer) == @lies_within(folder, outer)
+
+    at = @parent(at)
+  }
+
   at == outer
+}
+
+// The same for claims, by going up from parent to parent.
+pub spec fn Volume.lies_within(self, folder: Folder, outer: Folder) -> Bool {
+  decreases u32(folder)
+  claim if result and folder != outer and outer != top_folder {
+    @entries.get(u32(outer)) is some(high)
+      and @entries.get(u32(folder)) is some(low)
+      and high.depth < low.depth
+  }
+
+  outer == top_folder
+    or folder == outer
+    or folder != top_folder
+      and @entries.get(u32(folder)) is some(entry)
+      and @lies_within(entry.parent, outer)
 }
 
 // Returns the way down from `outer` to `folder`, such as "/a/b". It's empty if they're the same.
