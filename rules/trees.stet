@@ -23,6 +23,11 @@ spec fn Table.site_for(self, place: Place) -> Place {
   if @mounts.get(place.mount)?.root == place.folder { @site(place.mount) else place } else { place }
 }
 
+// The mount that's directly on a place, if any.
+spec fn Table.directly_on(self, place: Place) -> Slot<Mount>? {
+  if @site_for(place) == place { @stacks.get(place)?.bottom } else { @above(place.mount) }
+}
+
 // The mounts of a stack, from the bottom up.
 spec data StackOrder { mounts: List<Slot<Mount>> }
 

@@ -99,6 +99,10 @@ pub spec fn Arena.id_if_alive(self, slot: Slot<T>) -> Id<T>? {
   if @get(slot) is none { none } else { Id { slot, number: @entries[u32(slot)].number } }
 }
 
+pub spec fn Arena.is_id_of(self, id: Id<T>, slot: Slot<T>) -> Bool {
+  id.slot == slot and id.number == @number(slot)
+}
+
 pub spec fn Arena.count(self, matches: fn(T) -> Bool) -> Int {
   @entries.count(entry => entry.value is some(value) and matches(value))
 }

@@ -29,8 +29,13 @@ fn Table.insert(edit self, mount: Slot<Mount>, place: Place) {
   spec is_fair = (old self).has_trees() and (old self).can_insert(mount, place)
 
   claim @has_same_mounts(old self) and @keeps_sites_except(old self, mount)
-  claim @site(mount) is not none and @keeps_groups(old self)
+  claim @site(mount) == (old self).site_for(place) and @keeps_groups(old self)
   claim if is_fair { @has_trees() }
+  claim if is_fair {
+    @directly_on(place) == mount and every other: Place {
+      other == place or other.mount == mount or @directly_on(other) == (old self).directly_on(other)
+    }
+  }
 
   proof neighbors_agree(self)
   site = @site_of(place)
@@ -86,6 +91,7 @@ fn Table.unlink(edit self, mount: Slot<Mount>) {
 // Returns the mount that's directly on a place.
 fn Table.mounted_on(self, place: Place) -> Slot<Mount>? {
   claim cost.steps() == 0
+  claim result == @directly_on(place)
 
   if @site_of(place) == place { @stacks.get(place)?.bottom } else { @mounts.at(place.mount).above }
 }
