@@ -64,6 +64,13 @@ fn Table.unlink(edit self, mount: Slot<Mount>) {
   claim @has_same_mounts(old self) and @keeps_sites_except(old self, mount)
   claim @site(mount) is none and @keeps_groups(old self)
   claim if (old self).has_trees() { @has_trees() }
+  claim if (old self).has_trees() {
+    every place: Place {
+      place.mount == mount
+        or (old self).directly_on(place) == mount
+        or @directly_on(place) == (old self).directly_on(place)
+    }
+  }
 
   proof neighbors_agree(self)
   edit entry = @mounts.at(mount)
@@ -98,6 +105,8 @@ fn Table.mounted_on(self, place: Place) -> Slot<Mount>? {
 
 // Returns the place that a mount is directly on.
 fn Table.mount_point(self, mount: Slot<Mount>) -> Place? {
+  claim result == @point(mount)
+
   if @mounts.at(mount).below is some(lower) { @root_place(lower) } else { @mounts.at(mount).site }
 }
 
