@@ -3,6 +3,8 @@
 // Unlike std's IdMap, it has two kinds of reference. Records link to each other by a Slot, which is
 // four bytes and one lookup. Callers outside the package get an Id, which can't outlive its record.
 
+import ./counting { has_no_repeats }
+
 // A record's position, which is reused once the record is removed.
 pub type Slot<T> = distinct u32
 
@@ -30,6 +32,7 @@ pub type Arena<T: Owned> {
   claim every j in 0..@vacant.size {
     every i in 0..j { @vacant[i] != @vacant[j] }
   }
+  claim @entries.size <= 1 << 32
   // The next number is higher than any that's in use.
   claim @last_number >= 0 and every entry in @entries { 0 < entry.number <= @last_number }
 
@@ -101,6 +104,18 @@ pub spec fn Arena.id_if_alive(self, slot: Slot<T>) -> Id<T>? {
 
 pub spec fn Arena.is_id_of(self, id: Id<T>, slot: Slot<T>) -> Bool {
   id.slot == slot and id.number == @number(slot)
+}
+
+// The slots that have ever been used.
+pub spec fn Arena.slots(self) -> [Slot<T>] {
+  opaque
+
+  claim has_no_repeats(result)
+      and every slot: Slot<T> { @get(slot) is none or result.has(slot) } by {
+    prove every slot: Slot<T> { u32(slot) >= result.size or result[u32(slot)] == slot }
+  }
+
+  range_list(0, @entries.size).map(i => Slot<T>(u32(i)))
 }
 
 pub spec fn Arena.count(self, matches: fn(T) -> Bool) -> Int {

@@ -2,6 +2,7 @@
 // allocates nothing of its own, and a record leaves one in constant time.
 
 import ./arena { Slot }
+import ./counting { has_no_repeats }
 
 // The head of one list, which its owner keeps.
 pub type Chain<T> {
@@ -120,12 +121,6 @@ pub spec fn Chains.has_list(self, chain: Chain<T>) -> Bool {
 
 spec fn Chains.are_joined(self, a: Slot<T>, b: Slot<T>) -> Bool {
   @links.get(u32(a))?.next == b and @links.get(u32(b))?.previous == a
-}
-
-pub spec fn has_no_repeats<T: Exact + Equal>(items: [T]) -> Bool {
-  every j in 0..items.size {
-    every i in 0..j { items[i] != items[j] }
-  }
 }
 
 // Whether each list that has none of these records is still whole.
