@@ -7,7 +7,7 @@ pub module
 import cost
 import ./support/arena { Arena, Id, Slot }
 import ./support/chains { Chain, Chains }
-import ./support/counting { count_but_one, has_no_repeats }
+import ./support/counting { count_but_one, has_no_repeats, same_items_count_alike }
 import ./volumes { Volume, top_folder }
 
 part table/attach, table/detach, table/explain, table/groups, table/inspect, table/paths

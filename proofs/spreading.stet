@@ -153,6 +153,7 @@ spec fn Table.has_made(self, before: Table, tree: [Branch], view: Slot<View>) ->
   tree.size > 0
     and @has_grown(before, loose: tree[0].mount)
     and @home(tree[0].mount) == view
+    and @has_grown_by(before, view, tree.size)
     and (every branch in tree { @has_gained(before, branch.mount) })
     and if before.is_sound() {
       @has_trees()

@@ -27,3 +27,33 @@ spec fn Table.counts_tasks(self) -> Bool {
     (@views.get(view)?.task_count else 0) == @tasks.count(task => task.view == view)
   }
 }
+
+spec fn Table.room(self, view: Slot<View>) -> Int { (@views.get(view)?.limit else 0) - @size(view) }
+
+// In how many of a view's mounts a new one at `target` has to show up.
+spec fn Table.landings(self, target: Place, view: Slot<View>) -> Int {
+  opaque
+  Int(@home(target.mount) == view)
+    + @mounts.slots().count(mount => @home(mount) == view and @gets_copy(mount, target))
+}
+
+// Whether a new tree of `count` mounts at `target`, with its copies, would put a view over its
+// limit.
+spec fn Table.would_overfill(self, view: Slot<View>, target: Place, count: Int) -> Bool {
+  count * @landings(target, view) > @room(view)
+}
+
+// Whether a refusal names such a view, and its limit.
+spec fn Table.names_full_view(self, refusal: Refusal, target: Place, count: Int) -> Bool {
+  refusal is :over_limit(id, limit)
+    and @views.find(id) is some(view)
+    and @views.get(view)?.limit == limit
+    and @would_overfill(view, target, count)
+}
+
+// Whether each view has grown by just what `would_overfill` allows for.
+spec fn Table.has_added(self, before: Table, target: Place, count: Int) -> Bool {
+  every view: Slot<View> {
+    @size(view) == before.size(view) + count * before.landings(target, view)
+  }
+}

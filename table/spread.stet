@@ -15,14 +15,45 @@ type Plan { stops: List<Stop> = [], sources: List<u32> = [] }
 fn Table.plan(self, target: Place, tree_size: Size) -> Plan {
   claim if succeeds and @has_groups() { @is_plan_for(result, target) }
 
+  claim if succeeds {
+    @has_room_for_all(result.stops, target, tree_size)
+      and (result.stops.is_empty() or not result.sources.is_empty())
+  }
+
+  claim if @has_groups() and fails refusal { @names_full_view(refusal, target, tree_size) }
+  claim if @has_groups() and succeeds {
+    every view: Slot<View> {
+      @planned(result.stops, target, view) == @landings(target, view)
+        and not @would_overfill(view, target, tree_size)
+    }
+  }
+
   own_view = @view_of(target.mount)
+  prove @landings(target, own_view) >= 1 and tree_size * @landings(target, own_view) >= tree_size
   @check_room(own_view, tree_size)
-  :peer(origin) = @mounts.at(target.mount).link else return Plan {}
+  :peer(origin) = @mounts.at(target.mount).link else {
+    proof if @has_groups() { plan_counts_landings(self, Plan {}, target) }
+    return Plan {}
+  }
 
   plan = @find_stops(target, origin)
+  proof if @has_groups() { plan_counts_landings(self, plan, target) }
   var added = Map.of_pairs([(own_view, Int(tree_size))])
-  for stop in plan.stops { added.get_or_insert(@view_of(stop.mount), 0) += tree_size }
-  for view, count in added { @check_room(view, count) }
+  for at, stop in plan.stops {
+    invariant every earlier in plan.stops[..at] { @home(earlier.mount) is not none }
+    invariant every view: Slot<View> {
+      (added.get(view) else 0) == tree_size * @planned(plan.stops[..at], target, view)
+    }
+
+    added.get_or_insert(@view_of(stop.mount), 0) += tree_size
+  }
+
+  for view, count in added {
+    invariant every slot: Slot<View> { _rest.has(slot) or (added.get(slot) else 0) <= @room(slot) }
+
+    @check_room(view, count)
+  }
+
   plan
 }
 
@@ -145,7 +176,11 @@ fn Table.attach(edit self, tree: [Branch], target: Place, plan: Plan) {
   spec top = tree[0].mount
   spec is_fair = (old self).can_attach(tree, target, plan)
 
-  proved require tree.size > 0
+  proved require tree.size > 0 and @has_room_for(plan.stops, tree.size)
+  claim if plan.stops.is_empty() or not plan.sources.is_empty() {
+    @has_grown_at(old self, plan.stops, tree.size)
+  }
+
   claim @has_attached(old self, top)
   claim if is_fair {
     @has_trees() and @is_linked() and @has_delivered(old self, top, target, plan.stops)
@@ -166,6 +201,7 @@ fn Table.attach(edit self, tree: [Branch], target: Place, plan: Plan) {
 
   for at, stop in plan.stops {
     invariant @has_grown(grouped, loose: none)
+      and @has_grown_at(old self, plan.stops[..at], tree.size)
     invariant if is_fair { @has_trees() and @is_linked() and @are_tiers(groups, tree) }
     invariant if is_fair { @has_delivered(old self, top, target, plan.stops[..at]) }
 
@@ -176,6 +212,7 @@ fn Table.attach(edit self, tree: [Branch], target: Place, plan: Plan) {
     }
 
     spec earlier = self
+    proof next_stop_has_room(old self, self, plan.stops, at, tree.size)
     @deliver(tree, groups, stop, target.folder, route)
     proof if is_fair {
       delivers_one_more(old self, earlier, self, top, target, plan.stops[..at], stop)
@@ -234,6 +271,8 @@ fn Table.deliver(
   spec is_fair =
     (old self).has_trees() and (old self).is_linked() and (old self).are_tiers(groups, tree)
 
+  proved require @home(stop.mount) is some(view) and @room(view) >= tree.size
+  claim (old self).home(stop.mount) is some(view) and @has_grown_by(old self, view, tree.size)
   claim @has_grown(old self, loose: none)
     and @keeps_sources(old self)
     and @keeps_old_links(old self)
