@@ -4,6 +4,8 @@ part of mounts
 
 // How many working folders and holds are really in a mount.
 spec fn Table.users_in(self, mount: Slot<Mount>) -> Int {
+  claim every slot: Slot<Task> { result > 0 or @tasks.get(slot)?.working.mount != mount }
+
   @tasks.count(task => task.working.mount == mount)
     + @holds.count(hold => hold.place.mount == mount)
 }

@@ -57,12 +57,25 @@ type Origin {
 
 // Says how a mount came to be, or returns none once it has been freed.
 pub fn Table.explain(self, mount: MountId) -> Explanation? {
+  // It gives the origin that the claims on `mount` and `bind` are about, as it's stored.
+  claim if @mounts.find(mount) is some(slot) and @mounts.get(slot)?.origin is some(origin) {
+    result is some(why)
+      and why.request == origin.request.value
+      and why.route == origin.route
+      and why.arrived_in == origin.arrived_in
+      and why.forked == origin.forked?.value
+  } else {
+    result is none
+  }
+
   Origin { request, route, arrived_in, forked } = @mounts.at(try @mounts.find(mount)).origin
   Explanation { request: request.value, route, arrived_in, forked: forked.map(fork => fork.value) }
 }
 
 // Explains the mount that a path leads into.
 pub fn Table.why(self, task: TaskId, path: Str) -> Explanation fails Refusal {
+  claim if @resolve(task, path) returns goal { succeeds and result == @explain(goal.mount) }
+
   @explain(@resolve(task, path).mount) else panic("a path leads into a mount that's alive")
 }
 
