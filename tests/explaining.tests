@@ -1,3 +1,4 @@
+import mounts { Refusal }
 import ./helpers { Host, boot, boot_shared, plug }
 
 test "a mount that a task asked for is explained by its request" {
@@ -52,4 +53,21 @@ test "a fork's copy says how the original came, and which fork made it" {
   expect "{table.why(child, "/mnt")}" == "{came}; task 2 forked with a copy of view 2"
   expect "{table.why(grandchild, "/mnt")}"
     == "{came}; forks carried it to view 3; task 3 forked with a copy of view 3"
+}
+
+test "a refusal says what's wrong" {
+  Host { table, task } = boot()
+  messages: List<(Refusal, Text)> = [
+    (:unknown_task, "there's no such task"),
+    (:unknown_volume, "there's no such volume"),
+    (:unknown_hold, "there's no such hold"),
+    (:no_such_folder, "there's no such folder"),
+    (:not_a_mount_point, "nothing is mounted on that folder"),
+    (:detached, "that folder is in a detached mount"),
+    (:view_root, "a view's root can't be unmounted"),
+    (:busy, "it's still in use"),
+    (:over_limit(table.view(task).id, 7), "view 1 would have more mounts than its limit of 7"),
+  ]
+
+  for (refusal, message) in messages { expect "{refusal}" == message }
 }
