@@ -61,6 +61,8 @@ pub fn Volume.is_within(self, folder: Folder, outer: Folder) -> Bool {
   for step in @depth(outer)..@depth(folder) {
     invariant u32(at) < @entries.size
       and @entries[u32(at)].depth == @depth(folder) - (step - @depth(outer))
+
+    // Going up doesn't change the answer, since `outer` is no deeper than where this stops.
     invariant @lies_within(at, outer) == @lies_within(folder, outer)
 
     at = @parent(at)

@@ -111,8 +111,6 @@ proof fn plan_counts_landings(table: Table, plan: Plan, target: Place) {
     table.planned(plan.stops, target, view) == table.landings(target, view)
   } by {
     reached = plan.stops.map(stop => stop.mount)
-    prove has_no_repeats(reached)
-    prove every mount: Slot<Mount> { reached.has(mount) == table.gets_copy(mount, target) }
     same_items_count_alike(
       reached,
       mount => table.home(mount) == view,
@@ -139,9 +137,7 @@ proof fn making_leaves_room(
   }
 
   prove made.keeps_mounts(first) and made.keeps_views(first)
-  prove every view: Slot<View> { made.stops_in(stops, view) == first.stops_in(stops, view) } by {
-    count_same(stops, stop => made.home(stop.mount) == view, stop => first.home(stop.mount) == view)
-  }
+  prove every view: Slot<View> { made.stops_in(stops, view) == first.stops_in(stops, view) }
 }
 
 proof fn next_stop_has_room(before: Table, now: Table, stops: [Stop], at: Int, count: Int) {
@@ -152,10 +148,4 @@ proof fn next_stop_has_room(before: Table, now: Table, stops: [Stop], at: Int, c
   claim now.home(stops[at].mount) is some(view)
     and before.home(stops[at].mount) == view
     and now.room(view) >= count
-
-  prove stops == stops[..at] + [stops[at]] + stops[at + 1..]
-
-  if before.home(stops[at].mount) is some(view) {
-    prove before.stops_in(stops, view) >= before.stops_in(stops[..at], view) + 1
-  }
 }

@@ -149,7 +149,6 @@ proof fn filling_keeps_stacks(before: Table, after: Table, gap: Gap) {
   }
 
   prove has_no_repeats(grown)
-  prove every i, slot in grown { after.below(slot) == grown.get(i - 1) }
   prove every i, slot in grown { after.above(slot) == grown.get(i + 1) }
   prove after.has_stack(gap.site, grown)
   prove every place: Place {
@@ -179,8 +178,6 @@ proof fn closing_keeps_stacks(before: Table, after: Table, gap: Gap) {
   prove after.has_stack(gap.site, shrunk)
   prove every place: Place {
     if place != gap.site { after.has_stack(place, after.stacked_at(place)) }
-  } by {
-    prove before.has_stack(place, before.stacked_at(place))
   }
 }
 
@@ -264,8 +261,6 @@ proof fn one_blocker_goes(table: Table, gone: [Slot<Mount>], mount: Slot<Mount>)
         slot => not (gone + [mount]).has(slot),
         slot => not gone.has(slot),
       )
-    } else {
-      count_same(inner, slot => not (gone + [mount]).has(slot), slot => not gone.has(slot))
     }
   }
 }
@@ -276,8 +271,6 @@ proof fn points_agree(table: Table) {
       if table.directly_on(place) is some(mount) { table.point(mount) == place }
     }
   }
-
-  neighbors_agree(table)
 }
 
 // Whether a list has each mount of a tree that it has all the inside of.
@@ -304,7 +297,6 @@ proof fn all_inside_go(
 
   if table.is_inside(mount, top)
       and table.inner(mount).first_where(slot => not leaving.has(slot)) is some(child) {
-    prove table.is_sited_in(child, mount)
     all_inside_go(table, leaving, tree, top, child)
   }
 }

@@ -21,9 +21,7 @@ pub proof fn same_items_count_alike<T: Exact + Equal>(
 
   if a.last() is some(item) {
     rest = a[..a.size - 1]
-    prove a == rest + [item]
     if in_a(item) and b.find(item) is some(at) {
-      prove b == b[..at] + [item] + b[at + 1..]
       same_items_count_alike(rest, in_a, b[..at] + b[at + 1..], in_b)
     } else {
       same_items_count_alike(rest, in_a, b, in_b)

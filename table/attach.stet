@@ -201,8 +201,6 @@ fn Table.copy_tree(
   var copies = List<Branch>()
   copies.reserve(originals.size)
   for at, branch in originals {
-    invariant @has_grown_by(old self, view, at)
-    invariant at == 0 or @views.get(view) is not none
     invariant copies.size == at and @has_grown(old self, loose: copies.first()?.mount)
     invariant every branch in copies {
       @has_gained(old self, branch.mount) and @home(branch.mount) == view

@@ -125,10 +125,8 @@ fn Table.join(edit self, mount: Slot<Mount>, link: Link) {
     :private => {}
   }
 
-  proof if link is :private {
-    prove @keeps_groups(old self)
-  } else {
-    if (old self).has_groups() { moving_keeps_members(old self, self, mount, link) }
+  proof if link is not :private and (old self).has_groups() {
+    moving_keeps_members(old self, self, mount, link)
   }
 }
 
@@ -149,10 +147,8 @@ fn Table.unjoin(edit self, mount: Slot<Mount>) -> Link {
     :private => {}
   }
 
-  proof if link is :private {
-    prove @keeps_groups(old self)
-  } else {
-    if (old self).has_groups() { moving_keeps_members(old self, self, mount, link) }
+  proof if link is not :private and (old self).has_groups() {
+    moving_keeps_members(old self, self, mount, link)
   }
 
   link
@@ -234,7 +230,6 @@ fn Table.dissolve(edit self, group: Slot<Group>) -> Slot<Group>? {
   spec bare = self
   _ = @groups.remove(group)
   proof if is_fair { removing_keeps_groups(bare, self, group) }
-  prove @keeps_trees(emptied)
   source
 }
 

@@ -56,6 +56,9 @@ fn Table.insert(edit self, mount: Slot<Mount>, place: Place) {
   )
   proof if is_fair {
     filling_keeps_stacks(old self, self, Gap { site, below, mount, above })
+
+    // The host's list has gained just this mount.
+    prove @inner(site.mount) == (old self).inner(site.mount) + [mount]
     moving_keeps_inner_lists(old self, self, mount, site.mount)
   }
 }
