@@ -1,4 +1,5 @@
-// Why each view's size, and each volume's count, is how many mounts it has.
+// Why each view's size, and each volume's count, is how many mounts it has, and why a plan's
+// check leaves room for all that it then adds.
 
 part of mounts
 

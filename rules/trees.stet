@@ -18,6 +18,11 @@ spec fn Table.is_sited_in(self, mount: Slot<Mount>, host: Slot<Mount>) -> Bool {
   @site(mount) is some(site) and site.mount == host
 }
 
+// Whether a mount is new.
+spec fn Table.has_gained(self, before: Table, mount: Slot<Mount>) -> Bool {
+  before.mounts.get(mount) is none and @mounts.get(mount) is not none
+}
+
 // Where the stack that covers a place is, or would be.
 spec fn Table.site_for(self, place: Place) -> Place {
   if @mounts.get(place.mount)?.root == place.folder { @site(place.mount) else place } else { place }
