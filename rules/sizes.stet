@@ -57,3 +57,9 @@ spec fn Table.has_added(self, before: Table, target: Place, count: Int) -> Bool 
     @size(view) == before.size(view) + count * before.landings(target, view)
   }
 }
+
+spec fn Table.is_new_view(self, before: Table, view: Slot<View>, like: Slot<View>) -> Bool {
+  before.views.get(view) is none
+    and @size(view) == before.size(like)
+    and @views.get(view)?.limit == before.views.get(like)?.limit
+}
