@@ -5,7 +5,6 @@
 
 pub module
 
-import cost
 import ./support/arena { Arena, Id, Slot }
 import ./support/chains { Chain, Chains }
 import ./support/counting { count_but_one, has_no_repeats, same_items_count_alike }
