@@ -68,11 +68,30 @@ A change under a shared mount looks at all its peers and followers. When a group
 
 ## What's proved
 
-- A call that's refused leaves the whole table exactly as it was. That includes one that would pass any view's limit. Which calls are refused is only tested.
-- The step that takes a user off a mount lowers its count by exactly one, and frees it just when it's detached and that was the last. The step that frees mounts never frees one that has a count or is in a view. That each task and hold is counted once is only tested.
-- `release` ends its hold, and is refused just when there is no such hold. That an old id never finds a later hold is only tested.
-- `resolve` never allocates.
+These hold after any series of calls from `boot`. The numbers are those of the rules in NOTES.md, and rules/ has the exact meaning of each claim's words.
 
-**Checked as it runs:** no view has more mounts than its limit, no count goes below zero, and nothing follows a link to an empty slot. A bug there would panic.
+**Where a mount goes (1, 2, 3).** A `mount` or a `bind` goes on its folder, and a copy goes on the same folder of each peer and follower that shows it. No other folder of any mount that was there changes. So nothing arrives in a private mount from elsewhere, leaves one, or goes from a follower to its source. The copy that a follower gets can't send to the original either.
+- Only tested: which mounts a bind takes along, how those inner mounts and their copies are linked, and that a follower's copy goes on receiving.
 
-**Only tested:** where mounts and unmounts spread, so also that nothing goes back to a source or into a private tree; where paths lead; the explanations; and that nothing leaks. Besides examples, thousands of random runs compare all that a caller can see with a plain model after each call, and others let a sandbox do what it likes and check that nobody else's mounts change.
+**What an unmount takes (1, 2, 3).** `unmount` and `detach` take the named mount and all that's inside it. The only others that they can take are copies of those, on their parents' peers and followers. So removing a mount from a follower takes nothing off its source, and nothing is taken off a private mount from elsewhere while that mount stays. An `exit` takes nothing out of another view.
+- Only tested: that every copy which should go does.
+
+**Who is a follower, and who is private (2, 3).** `set_propagation` gives the mounts that it names the role that was asked for. No other call opens up a private mount or lets a follower send. A fork that copies makes a new view, in which nothing is shared after `:follow`, and all is private after `:isolate`.
+- Only tested: which group a mount follows after a fork, a `set_propagation` or its source's end, and that a fork's copy is laid out like its original.
+
+**Limits (4).** A view's size is how many mounts it really has. A `mount` or a `bind` with a good task, volume and paths is refused just when it would put some view over its limit, and the refusal names such a view. Otherwise each view grows by exactly what was counted. No call ever tries to add a mount to a full view, so none can find that out halfway. A call that's refused, for any reason, leaves the whole table exactly as it was.
+- Checked on every fork, before anything changes: that the mounts to copy are as many as the view's size.
+- Only tested: that no call but `set_limit` changes a limit.
+
+**Users (5).** Each mount's count equals the working folders and holds that are in it. A mount with a user is never freed, and a detached one with none is never kept. `hold` and `fork` add one user, `release` and `exit` take one off, `change_folder` moves one, and none of them changes another count. `unmount` is refused as busy just when the mount has a user or a mount inside it. A volume's count of mounts is exact too, so it can't be removed under one.
+- Only tested: that an old id never finds a later task, hold or mount.
+
+**Paths (6).** A path ends in its task's own view, or in the detached mount that the task is in. Nothing is mounted on the folder that it ends at, unless that's the working folder. `resolve` always ends, and never allocates.
+- Only tested: which folder a path names. The claims above take that as given, so the refusals for a bad path are only tested too.
+
+**Explanations (7).** A new mount records the task, view and paths that asked for it. Each copy records the same request, the view that it arrived in, whether it came to a peer or a follower, and the group that was mounted in. `why` gives that record.
+- Only tested: what a fork adds, the records of the mounts inside a bind, that a record stays as it was, and the printed words.
+
+**Checked as it runs:** that nothing follows a link to an empty slot, and that no number overflows. It isn't proved that no call panics, and the claims above say nothing of one that does.
+
+**The tests.** Besides examples, thousands of random runs compare all that a caller can see with a plain model after each call, and others let a sandbox do what it likes and check that nobody else's mounts change. One checks that nothing is left when all have ended. Speed is only tested: test/scale.stet fails if any of its runs takes 30 µs for each mount, which is some 30 times the slowest above, and well under what a search would take.
