@@ -83,7 +83,7 @@ These hold after any series of calls from `boot`. The numbers are those of the r
 - Checked on every fork, before anything changes: that the mounts to copy are as many as the view's size.
 - Only tested: that no call but `set_limit` changes a limit.
 
-**Users (5).** Each mount's count equals the working folders and holds that are in it. A mount with a user is never freed, and a detached one with none is never kept. `hold` and `fork` add one user, `release` and `exit` take one off, `change_folder` moves one, and none of them changes another count. `unmount` is refused as busy just when the mount has a user or a mount inside it. A volume's count of mounts is exact too, so it can't be removed under one.
+**Users (5).** Each mount's count equals the working folders and holds that are in it. A mount with a user is never freed, and a detached one with none is never kept. `hold` and `fork` add one user, `release` and `exit` take one off, `change_folder` moves one, and none of them changes another count. Once its path names a mount other than the root, `unmount` is refused just when that has a user or a mount inside it. A volume's count of mounts is exact too, so it can't be removed under one.
 - Only tested: that an old id never finds a later task, hold or mount.
 
 **Paths (6).** A path ends in its task's own view, or in the detached mount that the task is in. Nothing is mounted on the folder that it ends at, unless that's the working folder. `resolve` always ends, and never allocates.
