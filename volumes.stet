@@ -15,6 +15,7 @@ pub type Volume {
   entries: List<Entry>,
   names: Map<Text, ()>,
   children: Map<(Folder, u32), Folder>,
+  marked: Map<Folder, List<Folder>>,  // Each marked folder, and its marked children.
 }
   // The folders form a tree, in which each comes after its parent and is one deeper.
   claim @entries.first()?.depth == 0
@@ -29,6 +30,7 @@ pub fn Volume.new(name: Str) -> Volume {
     entries: [Entry { parent: top_folder, name: 0, depth: 0 }],
     names: Map.of_pairs([("", ())]),
     children: Map(),
+    marked: Map(),
   }
 }
 
@@ -85,6 +87,36 @@ pub spec fn Volume.lies_within(self, folder: Folder, outer: Folder) -> Bool {
     or folder != top_folder
       and @entries.get(u32(folder)) is some(entry)
       and @lies_within(entry.parent, outer)
+}
+
+// Marks a folder and all that it's inside, for good.
+pub fn Volume.mark(edit self, folder: Folder) {
+  if @marked.has(folder) { return }
+  @marked[folder] = []
+  var at = folder
+  while at != top_folder {
+    parent = @parent(at)
+    was_marked = @marked.has(parent)
+    @marked.get_or_insert(parent, []).push(at)
+    if was_marked { return }
+    at = parent
+  }
+}
+
+// Lists the marked folders that are inside one, or gives up if there are more than `at_most`.
+pub fn Volume.marked_inside(self, outer: Folder, at_most: Size) -> List<Folder>? {
+  var found = List<Folder>(), done = 0, next = some(outer)
+  while next is some(folder) {
+    if @marked.get(folder) is some(children) {
+      if found.size + children.size > at_most { return none }
+      found.extend(children)
+    }
+
+    next = found.get(done)
+    done += 1
+  }
+
+  found
 }
 
 // Returns the way down from `outer` to `folder`, such as "/a/b". It's empty if they're the same.

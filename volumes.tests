@@ -20,3 +20,29 @@ test "a folder is within itself and its ancestors, and nothing else" {
   expect volume.path_from(top_folder, abc) == "/a/b/c" and volume.path_from(a, abc) == "/b/c"
   expect volume.path_from(abc, abc) == ""
 }
+
+test "the marked folders inside one are those on the way to a mark" (picks: List<(u8, Bool)>) {
+  var volume = Volume.new("disk"), folders: List<Folder> = [top_folder], marks = List<Folder>()
+  for i, (pick, is_marked) in picks {
+    folder = folders[Int(pick) % folders.size]
+    folders.push(volume.make_child(folder, "{i}"))
+    if is_marked {
+      volume.mark(folder)
+      marks.push(folder)
+    }
+  }
+
+  for outer in folders {
+    expected = folders.filter(folder => {
+      folder != outer
+        and volume.is_within(folder, outer)
+        and marks.any(mark => volume.is_within(mark, folder))
+    })
+
+    found = volume.marked_inside(outer, at_most: expected.size) else panic("they're few enough")
+    expect found.sorted_by(folder => u32(folder)) == expected
+    if expected.size > 0 {
+      expect volume.marked_inside(outer, at_most: expected.size - 1) is none
+    }
+  }
+}

@@ -185,6 +185,7 @@ fn Table.attach(edit self, tree: [Branch], target: Place, plan: Plan) {
     @has_trees() and @is_linked() and @has_delivered(old self, top, target, plan.stops)
   }
 
+  @mark_mount_point(target)
   @insert(tree[0].mount, target)
   if plan.sources.is_empty() { return }
 
