@@ -10,8 +10,8 @@ import ./support/chains { Chain, Chains }
 import ./support/counting { count_but_one, has_no_repeats, same_items_count_alike }
 import ./volumes { Volume, top_folder }
 
-part table/attach, table/detach, table/explain, table/groups, table/inspect, table/paths
-part table/spread, table/stacks, table/storage, table/tasks, table/users
+part table/attach, table/copies, table/detach, table/explain, table/groups, table/inspect
+part table/paths, table/spread, table/stacks, table/storage, table/tasks, table/users
 part rules/groups, rules/sizes, rules/spreading, rules/trees, rules/unmounting, rules/users
 part proofs/frames, proofs/groups, proofs/sizes, proofs/spreading, proofs/trees
 
