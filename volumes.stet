@@ -6,7 +6,8 @@ pub type Folder = distinct u32
 pub const top_folder: Folder = 0
 
 // `name` is a position in the volume's names. The top folder is its own parent.
-type Entry { parent: Folder, name: u32, depth: u32 }
+// `leap` is an ancestor 1, 3, 7 or so on levels up, so that any other is only a few steps away.
+type Entry { parent: Folder, leap: Folder, name: u32, depth: u32 }
 
 // Names are numbered, so that the large table has small keys that are compared in place. With a
 // million folders, a lookup takes half as long as with a Map of names in each folder.
@@ -23,11 +24,19 @@ pub type Volume {
     parent = u32(@entries[i].parent)
     parent < i and @entries[i].depth == @entries[parent].depth + 1
   }
+  // A leap is one step to the parent, or that and two more leaps.
+  claim @entries.first()?.leap == top_folder
+  claim every i in 1..@entries.size {
+    Entry { parent, leap, .. } = @entries[i]
+    u32(leap) < i
+      and (leap == parent
+        or @entries.get(u32(parent)) is some(next) and @entries.get(u32(next.leap))?.leap == leap)
+  }
 
 pub fn Volume.new(name: Str) -> Volume {
   Volume {
     name,
-    entries: [Entry { parent: top_folder, name: 0, depth: 0 }],
+    entries: [Entry { parent: top_folder, leap: top_folder, name: 0, depth: 0 }],
     names: Map.of_pairs([("", ())]),
     children: Map(),
     marked: Map(),
@@ -44,11 +53,25 @@ pub fn Volume.make_child(edit self, parent: Folder, name: Str) -> Folder {
   fresh = Folder(u32(@entries.size))
   child = @children.get_or_insert((parent, number), fresh)
   if child == fresh {
-    @entries.push(Entry { parent, name: number, depth: @depth(parent) + 1 })
+    @entries.push(Entry {
+      parent,
+      leap: @leap_below(parent),
+      name: number,
+      depth: @depth(parent) + 1,
+    })
   }
 
   child
 }
+
+// Two leaps of the same length are joined, as in Myers's random-access stack.
+fn Volume.leap_below(self, parent: Folder) -> Folder {
+  first = @leap(parent)
+  second = @leap(first)
+  if @depth(parent) - @depth(first) == @depth(first) - @depth(second) { second } else { parent }
+}
+
+fn Volume.leap(self, folder: Folder) -> Folder { @entries[u32(folder)].leap }
 
 pub fn Volume.parent(self, folder: Folder) -> Folder { @entries[u32(folder)].parent }
 
@@ -60,17 +83,31 @@ pub fn Volume.is_within(self, folder: Folder, outer: Folder) -> Bool {
 
   if outer == top_folder { return true }
   var at = folder
-  for step in @depth(outer)..@depth(folder) {
-    invariant u32(at) < @entries.size
-      and @entries[u32(at)].depth == @depth(folder) - (step - @depth(outer))
-
+  while @depth(at) > @depth(outer) {
     // Going up doesn't change the answer, since `outer` is no deeper than where this stops.
     invariant @lies_within(at, outer) == @lies_within(folder, outer)
 
-    at = @parent(at)
+    proof leaps_to_ancestor(self, at, outer)
+    at = if @depth(@leap(at)) >= @depth(outer) { @leap(at) } else { @parent(at) }
   }
 
   at == outer
+}
+
+proof fn leaps_to_ancestor(volume: Volume, folder: Folder, outer: Folder) {
+  require u32(folder) < volume.entries.size, u32(outer) < volume.entries.size
+  decreases u32(folder)
+
+  spec leap = volume.leap(folder)
+  claim volume.depth(leap) <= volume.depth(folder)
+  claim if volume.depth(leap) >= volume.depth(outer) {
+    volume.lies_within(leap, outer) == volume.lies_within(folder, outer)
+  }
+
+  if folder != top_folder {
+    leaps_to_ancestor(volume, volume.parent(folder), outer)
+    leaps_to_ancestor(volume, volume.leap(volume.parent(folder)), outer)
+  }
 }
 
 // The same for claims, by going up from parent to parent.
