@@ -8,7 +8,7 @@ SPEC.md is a brief, so these were decided here. Where it's silent, the package f
 - **May a full follower block its source's mounts?** It does, since SPEC.md says that an operation over *any* view's limit changes nothing anywhere. The failure names the view.
 - **Who counts as a user?** Each task whose working folder is in the mount, and each hold on a folder in it.
 - **Should detaching a bind of a shared folder take the mounts inside the original?** It does, even those in use, and even if the bind is inside a follower, which bends rule 2. The alternative is to spread only the removal of the mount that was named.
-- **Should a mask outlast a mount above it?** It doesn't. If a sandbox masks /home/ann and its host then binds /home on /home, the copy covers the mask, and the sandbox sees /home/ann again. Only a private parent prevents that.
+- **Should a mask outlast a mount above it?** It doesn't. If a sandbox masks /home/ann and its host then binds /home on /home, the copy covers the mask, and the sandbox sees /home/ann again. The sandbox can only prevent that by no longer following the host there.
 - **Should `set_propagation` on `/` reach the old root that a sandbox has covered?** It doesn't, so that root goes on getting drives that no absolute path reaches. They count toward the limit, and so can block the host.
 - **Should a copy that stayed for a follower's mount inside it go when that does?** It doesn't. The drive stays busy until the follower unmounts it too, or ends.
 - **May a small change take as long as going through the table?** It can, in the cases that README.md lists. So 20,000 binds of a shared folder take 0.8 s in all, and ending 20,000 nested sandboxes from the inside out, over as many followers, takes 5 s. Both grow with the square, and doing better would take a new design for groups.

@@ -1,3 +1,4 @@
+import mounts { Propagation }
 import ./helpers { Host, boot, boot_shared, layout, plug, seen }
 
 test "a bind shows a folder somewhere else, with just the mounts that are inside it" {
@@ -49,6 +50,18 @@ test "a bind of a shared folder is a peer, which gets only what's mounted in tha
   expect layout(table, task) == "/=disk:/ /a/usb=usb:/ /b=disk:/a /b/usb=usb:/ /c=outside:/"
   table.unmount(task, "/a/usb")
   expect layout(table, task) == "/=disk:/ /b=disk:/a /c=outside:/"
+}
+
+test "detaching a bind takes the original's mounts too, unless it's no longer a peer" {
+  var Host { table, task } = boot_shared()
+  _ = plug(edit table, task, "usb", "/media/usb")
+  table.make_folders(task, "/jail")
+  _ = table.bind(task, "/media", "/jail")
+  how = each(Propagation.all)
+  table.set_propagation(task, "/jail", how)
+  table.detach(task, "/jail")
+  expect layout(table, task)
+    == if how is :shared { "/=disk:/" } else { "/=disk:/ /media/usb=usb:/" }
 }
 
 test "a mount passes through a group that doesn't show its folder" {
