@@ -1,0 +1,104 @@
+// How far a detach spreads, when what's detached has peers elsewhere.
+
+import mounts { Table, TaskId }
+import ./helpers { Host, boot_shared, layout, plug }
+
+const first_three = "/ /media /media/usb"
+
+// The host has a shelf on /media and a drive on /media/usb, and all three mounts are shared.
+fn boot_with_drive() -> Host {
+  var Host { table, task } = boot_shared()
+  for path in ["/jail", "/box"] { table.make_folders(task, path) }
+  _ = plug(edit table, task, "shelf", "/media")
+  _ = plug(edit table, task, "usb", "/media/usb")
+  Host { table, task }
+}
+
+// Where a task's view has mounts, in sorted order.
+fn paths(table: Table, task: TaskId) -> Text {
+  layout(table, task).split(' ').map(entry => entry.cut('=').0).join(" ")
+}
+
+test "taking down a jail leaves the host's drive, and the sandboxes' copies of it" {
+  var Host { table, task } = boot_with_drive()
+  sandbox = table.fork(task, :follow)
+  _ = table.bind(task, "/media", "/jail")
+  held = table.held(table.hold(task, "/media/usb"))
+  table.detach(task, "/jail")
+  expect paths(table, each(task, sandbox)) == first_three
+  expect table.is_attached(held.mount) and table.mount_count(held.volume) == 2
+}
+
+test "detaching a bind inside a follower takes nothing off the source" {
+  var Host { table, task } = boot_with_drive()
+  table.make_folders(task, "/media/m")
+  _ = table.bind(task, "/media", "/jail")
+  table.set_propagation(task, "/jail", :follower)
+  _ = table.bind(task, "/media", "/jail/m")
+  table.detach(task, "/jail/m")
+  expect paths(table, task) == "/ /jail /jail/usb /media /media/usb"
+}
+
+test "detaching a tree with a bind further down leaves that bind's peers alone" {
+  var Host { table, task } = boot_with_drive()
+  _ = plug(edit table, task, "box", "/box")
+  table.make_folders(task, "/box/m")
+  for path in ["/box/m", "/jail"] { _ = table.bind(task, "/media", path) }
+  table.detach(task, "/box")
+  expect paths(table, task) == "/ /jail /jail/usb /media /media/usb"
+}
+
+test "detaching the drive itself through a jail takes it everywhere" {
+  var Host { table, task } = boot_with_drive()
+  usb = table.resolve(task, "/media/usb").volume
+  sandbox = table.fork(task, :follow)
+  _ = table.bind(task, "/media", "/jail")
+  table.detach(task, "/jail/usb")
+  expect paths(table, each(task, sandbox)) == "/ /jail /media"
+  expect table.mount_count(usb) == 0
+}
+
+test "a sandbox's own bind loses the drive when the last peer that it follows goes" {
+  var Host { table, task } = boot_with_drive()
+  sandbox = table.fork(task, :follow)
+  _ = table.bind(sandbox, "/media", "/box")
+  peer = table.fork(task, :copy_view)
+  table.detach(task, "/media")
+  expect paths(table, each(task, peer)) == "/"
+  expect paths(table, sandbox) == "/ /box"
+}
+
+test "a sandbox's own bind keeps the drive for as long as a peer that it follows does" {
+  var Host { table, task } = boot_with_drive()
+  usb = table.resolve(task, "/media/usb").volume
+  sandbox = table.fork(task, :follow)
+  _ = table.bind(sandbox, "/media", "/box")
+  _ = table.bind(task, "/media", "/jail")
+  table.detach(task, "/media")
+  expect paths(table, task) == "/ /jail /jail/usb"
+  expect paths(table, sandbox) == "/ /box /box/usb /jail /jail/usb"
+  table.unmount(task, "/jail/usb")
+  expect table.mount_count(usb) == 0
+}
+
+test "a copy of a jail that stays for a sandbox's own mount still loses the drive" {
+  var Host { table, task } = boot_with_drive()
+  table.make_folders(task, "/media/own")
+  sandbox = table.fork(task, :follow)
+  _ = table.bind(task, "/media", "/jail")
+  _ = plug(edit table, sandbox, "card", "/jail/own")
+  table.detach(task, "/jail")
+  expect paths(table, task) == first_three
+  expect paths(table, sandbox) == "/ /jail /jail/own /media /media/usb"
+}
+
+test "a sandbox's own bind that covers a copy of a jail keeps the drive" {
+  var Host { table, task } = boot_with_drive()
+  sandbox = table.fork(task, :follow)
+  _ = table.bind(task, "/media", "/jail")
+  own = table.bind(sandbox, "/media", "/jail")
+  table.detach(task, "/jail")
+  expect paths(table, task) == first_three
+  expect paths(table, sandbox) == "/ /jail /jail/usb /media /media/usb"
+  expect table.resolve(sandbox, "/jail").mount == own
+}
