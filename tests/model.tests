@@ -308,20 +308,33 @@ fn Model.unmount(edit self, top: Int, is_lazy: Bool) {
   named = @descendants(top)
   if not is_lazy and (named.size > 1 or @users(top) > 0) { fail Refused { reason: "busy" } }
 
-  var reached = copy named
+  reach = named + @copies(top).flat_map(other => [other] + @inside(other))
+  var asked = copy named
   for mount in named {
     on = @mounts[mount].on else continue
-    for receiver in @receivers(on) {
-      other = @child_at(Spot { ..on, mount: receiver }) else continue
-      if @mounts[other].family == @mounts[mount].family { reached.push_unique(other) }
+    group = @mounts[on.mount].group else continue
+    has_peer_outside = @matching(peer => peer.group == group).any(peer => not reach.has(peer))
+    for other in @copies(mount) {
+      if mount == top or not has_peer_outside or reach.has(other) { asked.push_unique(other) }
     }
   }
 
-  // One goes if all that's inside it was reached. What's on top of it needn't be.
-  @remove(reached.filter(mount => {
-    inside = @children(mount).filter(child => @mounts[child].on != @root_spot(mount))
-    inside.all(child => @descendants(child).all(each => reached.has(each)))
-  }))
+  @remove(asked.filter(mount => @inside(mount).all(each => asked.has(each))))
+}
+
+// A mount's copies on its parent's peers and followers.
+fn Model.copies(self, mount: Int) -> List<Int> {
+  on = @mounts[mount].on else return []
+  @receivers(on)
+    .filter_map(receiver => @child_at(Spot { ..on, mount: receiver }))
+    .filter(other => @mounts[other].family == @mounts[mount].family)
+}
+
+// All that's inside a mount, at any depth. What's on top of it isn't.
+fn Model.inside(self, mount: Int) -> List<Int> {
+  @children(mount)
+    .filter(child => @mounts[child].on != @root_spot(mount))
+    .flat_map(child => @descendants(child))
 }
 
 fn Model.remove(edit self, leaving: [Int]) {
