@@ -7,23 +7,25 @@ SPEC.md is a brief, so these were decided here. Where it's silent, the package f
 - **Should a mount on `/` be seen?** It is, by every task of the view. That's how a sandbox gets a root of its own.
 - **May a full follower block its source's mounts?** It does, since SPEC.md says that an operation over *any* view's limit changes nothing anywhere. The failure names the view.
 - **Who counts as a user?** Each task whose working folder is in the mount, and each hold on a folder in it.
-- **Should detaching a bind of a shared folder take the mounts inside the original?** It does, even those in use, and even if the bind is inside a follower, which bends rule 2. The alternative is to spread only the removal of the mount that was named.
 - **Should a mask outlast a mount above it?** It doesn't. If a sandbox masks /home/ann and its host then binds /home on /home, the copy covers the mask, and the sandbox sees /home/ann again. The sandbox can only prevent that by no longer following the host there.
 - **Should `set_propagation` on `/` reach the old root that a sandbox has covered?** It doesn't, so that root goes on getting drives that no absolute path reaches. They count toward the limit, and so can block the host.
 - **Should a copy that stayed for a follower's mount inside it go when that does?** It doesn't. The drive stays busy until the follower unmounts it too, or ends.
 - **May a small change take as long as going through the table?** It can, in the cases that README.md lists. So 20,000 binds of a shared folder take 0.8 s in all, and ending 20,000 nested sandboxes from the inside out, over as many followers, takes 5 s. Both grow with the square, and doing better would take a new design for groups.
 
 ## Rules that must always hold
-1. A drive that I attach under a shared mount shows up in all its peers and followers that show that folder, and my unmount spreads the same way.
-2. Nothing that I mount or unmount in a follower ever changes what its source sees.
+1. A drive that I attach under a shared mount shows up in all its peers and followers that show that folder. When I unmount or detach the drive itself, through any peer, that spreads the same way.
+2. Nothing that I mount or unmount in a follower ever changes what its source sees. Nor does detaching a tree there, even a bind of the source, unless the source is within the detach's reach, or itself follows a group whose peers all are.
 3. Nothing that's mounted elsewhere ever appears in my private tree, and nothing that I mount there gets out.
 4. No view ever has more mounts than its limit. An operation that's refused, for that or any other reason, changes nothing anywhere.
 5. A detached mount keeps working for as long as anyone uses it, and is freed exactly when its last user leaves.
 6. A path leads to the topmost mount at each step, in my own view.
 7. When I ask why a mount is there, I'm told who really asked for it, and how it reached me.
+8. Apart from the named mount and its copies, a detach takes nothing off a mount outside its reach, unless that mount follows, directly or through others, a group whose peers are all within the reach. README.md says what the reach is.
+9. No detach takes much longer than going through the table.
 
 ## Other rules
 - An unmount removes a copy only if it's directly on a peer or follower of the named mount's parent, and everything inside it goes too. It's the parent's link that counts, so a copy that was made private still goes.
+- Where an inner mount's removal spreads only within a detach's reach, it's the copy that has to be within it. So one that covers a copy of the named mount stays, though what it's on is within the reach.
 - A mount that arrives where there's one already goes underneath it. When a copy is removed, what covered it stays at that path.
 - When a group loses its last peer, its followers follow its source, or no longer follow anything if it had none.
 - A follower that's made shared starts a group of its own, and goes on following.

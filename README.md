@@ -40,7 +40,7 @@ A *volume* is a tree of folders, such as a drive. A *view* is a tree of mounts, 
 | `mount(task, volume, path)` | Mounts a volume. Under a shared mount, it spreads. |
 | `bind(task, source, path)` | Shows a folder, with the mounts inside it, at another path too. |
 | `unmount(task, path)` | Removes a mount that's idle, and its copies. |
-| `detach(task, path)` | Removes a tree of mounts even if it's in use, and its copies. |
+| `detach(task, path)` | Removes a tree of mounts even if it's in use, and its copies. A bind's original keeps its mounts. |
 | `set_propagation(task, path, how)` | Makes a tree of mounts `:shared`, `:follower` or `:private`. Like `bind`, it takes `recursive: false` for one mount alone. |
 | `set_limit(task, limit)`, `view(task)` | Set a view's mount limit, and report its size. |
 | `resolve(task, path)`, `describe(location)` | Find the mount, volume and folder that a path leads to, and put that in words. |
@@ -51,7 +51,13 @@ A *volume* is a tree of folders, such as a drive. A *view* is a tree of mounts, 
 
 A call that can't be done fails with a `Refusal`, such as `:busy` or `:over_limit(view, limit)`. To give a sandbox a root of its own, bind or mount on `/`, and then `change_folder` to `/`, since a working folder stays where it was. The table has no files, links or permissions, so it's for your kernel to decide who may make each call. NOTES.md has the finer rules.
 
-Careful: a bind of a shared folder is its peer, so detaching the bind also takes the mounts inside the original. Make it a `:follower` or `:private` first.
+### How far a detach spreads
+
+To take down a jail, detach it. A detach's *reach* is the named mount, its copies on its parent's peers and followers, and all that's inside any of those. It's judged before anything changes, and a copy counts even if it ends up staying. A mount that only covers a copy isn't inside it.
+- The named mount goes with all that's inside it, and its own removal spreads as an unmount does.
+- If an inner mount's parent has a peer outside the reach, that mount's removal spreads only within the reach. So if /jail is a bind of /media, detaching /jail leaves the drive on /media/usb. Detaching /jail/usb takes it from both.
+- If all that parent's peers are within the reach, the removal spreads to all their followers too. So a sandbox's own bind of /media loses the drive when the host's last /media goes.
+- A copy goes only if everything inside it goes too.
 
 ## Speed
 
@@ -68,6 +74,7 @@ A step of a path takes at most three hash lookups, however many mounts there are
 
 No call takes much longer than going through the table and the mounts that it makes. But these can each take that long to do very little, which adds up over thousands of calls:
 - A change under a shared mount looks at all its peers and followers, even those that don't show the folder. Each bind of a shared folder is one more peer.
+- A detach of a tree with something inside a shared mount looks at all its reach, even the copies that stay.
 - When a group loses its last peer, it hands on each of its followers.
 - A bind looks at the folders in its source that any view has ever mounted on, or else at all the mounts in its source's mount, if they're fewer.
 
@@ -78,7 +85,7 @@ These hold after any series of calls from `boot`. The numbers are those of the r
 **Where a mount goes (1, 2, 3).** A `mount` or a `bind` goes on its folder, and a copy goes on the same folder of each peer and follower that shows it. No other folder of any mount that was there changes. So nothing arrives in a private mount from elsewhere, leaves one, or goes from a follower to its source. The copy that a follower gets can't send to the original either. A bind shows the folder that was asked for. The mount that's returned is never the peer of an older one, unless it's a bind of a shared mount.
 - Only tested: which mounts a bind takes along, how those inner mounts and their copies are linked, and that a follower's copy, or its bind into a shared mount, goes on receiving.
 
-**What an unmount takes (1, 2, 3).** `unmount` and `detach` take the named mount and all that's inside it. The only others that they can take are copies of those, on their parents' peers and followers. So nothing is taken off a private mount from elsewhere while that mount stays. Removing a mount from a follower takes nothing off its source, unless what's removed has a peer of that source in it, as a bind can. An `exit` takes nothing out of another view.
+**What an unmount takes (1, 2, 3, 8).** `unmount` and `detach` take the named mount and all that's inside it. The only others that they can take are copies of those, on their parents' peers and followers, and an inner mount's copy outside the reach only if that mount's parent has no peer there. So a mount outside the reach loses nothing but the named mount or a copy of it, unless it follows a group whose peers are all within the reach. Nothing is taken off a private mount from elsewhere while that mount stays. Removing a mount from a follower takes nothing off its source, if that's outside the reach and follows no such group. An `exit` takes nothing out of another view.
 - Only tested: that every copy which should go does, and that a follower's own mount in the same folder is never taken for a copy.
 
 **Who is a follower, and who is private (2, 3).** `set_propagation` gives the mounts that it names the role that was asked for. No other call opens up a private mount or lets a follower send. A fork that copies makes a new view, in which nothing is shared after `:follow`, and all is private after `:isolate`. That view can only send to groups that its parent's could, and only follows ones that its parent's was in or followed.
@@ -99,4 +106,4 @@ These hold after any series of calls from `boot`. The numbers are those of the r
 
 **Checked as it runs:** that nothing follows a link to an empty slot, and that no number overflows. It isn't proved that no call panics, and the claims above say nothing of one that does.
 
-**The tests.** Besides examples, thousands of random runs compare all that a caller can see with a plain model after each call, and others let a sandbox do what it likes and check that nobody else's mounts change. One checks that nothing is left when all have ended. Speed is only tested, by the clock, with limits some 20 to 40 times the real times. test/scale.stet has the runs above, test/crowds.stet times small calls in crowded tables, and test/shapes.stet times large calls in awkward ones.
+**The tests.** Besides examples, thousands of random runs compare all that a caller can see with a plain model after each call, and others let a sandbox do what it likes and check that nobody else's mounts change. Others check that binding a folder and detaching the bind changes nothing, and that a drive removed through any peer goes everywhere. One checks that nothing is left when all have ended. Speed (9) is only tested, by the clock, with limits some 20 to 40 times the real times. test/scale.stet has the runs above, test/crowds.stet times small calls in crowded tables, and test/shapes.stet times large calls in awkward ones.
