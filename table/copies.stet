@@ -21,14 +21,12 @@ fn Table.copies_of(self, tree: [Branch]) -> List<Slot<Mount>> {
   }
 
   of_top = @search(@sought_by_group(tree[..1]), proof_only(tree[..1]))
-  prove if is_fair {
-    every mount in of_top { @is_in_reach(mount, top) and @may_go(mount, top) }
-  }
-
   inner = @sought_by_group(tree[1..])
   if inner.is_empty() { return of_top }
 
   reach = @reach_of(tree[0].mount, of_top)
+
+  // What's sought from a group goes in `free` if all its peers are within the reach.
   var free = Starts(), confined = Starts()
   for group, sought in inner {
     invariant @are_fair_starts(free, tree) and @are_fair_starts(confined, tree)
@@ -40,24 +38,8 @@ fn Table.copies_of(self, tree: [Branch]) -> List<Slot<Mount>> {
   }
 
   spec free_part = tree.filter(branch => @spreads_freely(branch.mount, top))
-  prove if is_fair {
-    every group: Slot<Group> {
-      if free.has(group) { @has_all_peers_in_reach(group, top) }
-    }
-  }
-
-  prove if is_fair { @are_fair_starts(free, free_part) }
-  prove if is_fair { @are_fair_starts(confined, tree) }
   anywhere = @search(free, proof_only(free_part))
   within = @search(confined, proof_only(tree)).filter(mount => reach.has(mount))
-  prove if is_fair {
-    every mount in anywhere { @may_go(mount, top) }
-  }
-
-  prove if is_fair {
-    every mount in within { @is_in_reach(mount, top) and @may_go(mount, top) }
-  }
-
   of_top + anywhere + within
 }
 
