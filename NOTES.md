@@ -1,17 +1,5 @@
 # Notes
 
-## Open questions
-SPEC.md is a brief, so these were decided here. Where it's silent, the package follows Linux's shared subtrees, apart from the first three.
-- **Should an unmount take away a follower's own mount in the same folder?** It doesn't. It removes only copies of the mounts that it names, so a folder that a sandbox has masked stays masked.
-- **Should a copy that's in use elsewhere block an unmount?** It doesn't, or any sandbox could block its host. The copy is detached, and lives on for its users.
-- **Should a mount on `/` be seen?** It is, by every task of the view. That's how a sandbox gets a root of its own.
-- **May a full follower block its source's mounts?** It does, since SPEC.md says that an operation over *any* view's limit changes nothing anywhere. The failure names the view.
-- **Who counts as a user?** Each task whose working folder is in the mount, and each hold on a folder in it.
-- **Should a mask outlast a mount above it?** It doesn't. If a sandbox masks /home/ann and its host then binds /home on /home, the copy covers the mask, and the sandbox sees /home/ann again. The sandbox can only prevent that by no longer following the host there.
-- **Should `set_propagation` on `/` reach the old root that a sandbox has covered?** It doesn't, so that root goes on getting drives that no absolute path reaches. They count toward the limit, and so can block the host.
-- **Should a copy that stayed for a follower's mount inside it go when that does?** It doesn't. The drive stays busy until the follower unmounts it too, or ends.
-- **May a small change take as long as going through the table?** It can, in the cases that README.md lists. So 20,000 binds of a shared folder take 0.8 s in all, and ending 20,000 nested sandboxes from the inside out, over as many followers, takes 5 s. Both grow with the square, and doing better would take a new design for groups.
-
 ## Rules that must always hold
 1. A drive that I attach under a shared mount shows up in all its peers and followers that show that folder. When I unmount or detach the drive itself, through any peer, that spreads the same way.
 2. Nothing that I mount or unmount in a follower ever changes what its source sees. Nor does detaching a tree there, even a bind of the source, unless the source is within the detach's reach, or itself follows a group whose peers all are.
@@ -24,16 +12,26 @@ SPEC.md is a brief, so these were decided here. Where it's silent, the package f
 9. No detach takes much longer than going through the table.
 
 ## Other rules
+Where SPEC.md is silent, the package follows Linux's shared subtrees, apart from the first three of these.
+- An unmount removes only copies of the mounts that it names, and never a follower's own mount in the same folder. So a folder that a sandbox has masked stays masked.
+- A copy that's in use elsewhere doesn't block an unmount. It's detached, and lives on for its users.
+- A mount on `/` is seen by every task of the view.
 - An unmount removes a copy only if it's directly on a peer or follower of the named mount's parent, and everything inside it goes too. It's the parent's link that counts, so a copy that was made private still goes.
 - Where an inner mount's removal spreads only within a detach's reach, it's the copy that has to be within it. So one that covers a copy of the named mount stays, though what it's on is within the reach.
+- A copy that stayed for a follower's mount inside it doesn't go when that does. The drive stays busy until the follower unmounts the copy too, or ends.
+- A mask doesn't outlast a mount above it. If a sandbox masks /home/ann and its host then binds /home on /home, the copy covers the mask, and the sandbox sees /home/ann again. The sandbox can only prevent that by no longer following the host there.
 - A mount that arrives where there's one already goes underneath it. When a copy is removed, what covered it stays at that path.
 - When a group loses its last peer, its followers follow its source, or no longer follow anything if it had none.
 - A follower that's made shared starts a group of its own, and goes on following.
 - A new mount is shared if it's put in a shared one, and otherwise private. A bind has its original's peers and source, even inside a follower or a private mount.
 - `set_propagation` doesn't reach the mounts that are covered at its path. A fork's `:follow` and `:isolate` apply to every mount.
+- So `set_propagation` on `/` doesn't reach an old root that a sandbox has covered. That root goes on getting drives that no absolute path reaches, and they count toward the limit, so they can block the host.
 - The end of a view unmounts nothing in any other.
 - A limit counts the view's root and covered mounts, but not detached ones. A copied view starts with its parent's limit, and a limit can't be set below the view's size.
+- A full follower blocks its source's mounts, and the refusal names its view.
+- A mount's users are the tasks whose working folder is in it, and the holds on its folders.
 - A detached tree falls apart: each mount lives only for its own users, and `..` stops at its root. Nothing can be mounted in one or bound from it.
 - A hold belongs to no task. It isn't copied by a fork or ended by an exit.
 - An empty path is refused. Names are compared byte for byte.
 - An explanation gives paths as the task wrote them, and of several forks names only the last.
+- A small change may take as long as going through the table, in the cases that README.md lists. So the time for many binds of a shared folder grows with the square of their number, and so does that for ending nested sandboxes from the inside out, over many followers.
