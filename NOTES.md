@@ -12,7 +12,7 @@
 9. No detach takes much longer than going through the table.
 
 ## Other rules
-Where SPEC.md is silent, the package follows Linux's shared subtrees, apart from the first three of these.
+Where SPEC.md is silent, the package follows Linux's shared subtrees, apart from how far a detach spreads and the first three rules here.
 - An unmount removes only copies of the mounts that it names, and never a follower's own mount in the same folder. So a folder that a sandbox has masked stays masked.
 - A copy that's in use elsewhere doesn't block an unmount. It's detached, and lives on for its users.
 - A mount on `/` is seen by every task of the view.
@@ -25,7 +25,7 @@ Where SPEC.md is silent, the package follows Linux's shared subtrees, apart from
 - A follower that's made shared starts a group of its own, and goes on following.
 - A new mount is shared if it's put in a shared one, and otherwise private. A bind has its original's peers and source, even inside a follower or a private mount.
 - `set_propagation` doesn't reach the mounts that are covered at its path. A fork's `:follow` and `:isolate` apply to every mount.
-- So `set_propagation` on `/` doesn't reach an old root that a sandbox has covered. That root goes on getting drives that no absolute path reaches, and they count toward the limit, so they can block the host.
+- `set_propagation` on `/` doesn't reach an old root that a sandbox has covered. That root goes on getting drives that no absolute path reaches, and they count toward the limit, so they can block the host.
 - The end of a view unmounts nothing in any other.
 - A limit counts the view's root and covered mounts, but not detached ones. A copied view starts with its parent's limit, and a limit can't be set below the view's size.
 - A full follower blocks its source's mounts, and the refusal names its view.

@@ -92,7 +92,7 @@ These hold after any series of calls from `boot`. The numbers are those of the r
 **Where a mount goes (1, 2, 3).** A `mount` or a `bind` goes on its folder, and a copy goes on the same folder of each peer and follower that shows it. No other folder of any mount that was there changes. So nothing arrives in a private mount from elsewhere, leaves one, or goes from a follower to its source. The copy that a follower gets can't send to the original either. A bind shows the folder that was asked for. The mount that's returned is never the peer of an older one, unless it's a bind of a shared mount.
 - Only tested: which mounts a bind takes along, how those inner mounts and their copies are linked, and that a follower's copy, or its bind into a shared mount, goes on receiving.
 
-**What an unmount takes (1, 2, 3, 8).** `unmount` and `detach` take the named mount and all that's inside it. The only others that they can take are copies of those, on their parents' peers and followers, and an inner mount's copy outside the reach only if that mount's parent has no peer there. So a mount outside the reach loses nothing but the named mount or a copy of it, unless it follows a group whose peers are all within the reach. Nothing is taken off a private mount from elsewhere while that mount stays. Removing a mount from a follower takes nothing off its source, if that's outside the reach and follows no such group. An `exit` takes nothing out of another view.
+**What an unmount takes (1, 2, 3, 8).** `unmount` and `detach` take the named mount and all that's inside it. The only others that they can take are copies of those, on their parents' peers and followers, and an inner mount's copy outside the reach only if that mount's parent has no peer there. So a mount that stays, and is outside the reach, loses nothing but the named mount or a copy of it, unless it follows a group whose peers are all within the reach. Nothing is taken off a private mount from elsewhere while that mount stays. Removing a mount from a follower takes nothing off its source, if that's outside the reach and follows no such group. An `exit` takes nothing out of another view.
 - Only tested: that every copy which should go does, and that a follower's own mount in the same folder is never taken for a copy.
 
 **Who is a follower, and who is private (2, 3).** `set_propagation` gives the mounts that it names the role that was asked for. No other call opens up a private mount or lets a follower send. A fork that copies makes a new view, in which nothing is shared after `:follow`, and all is private after `:isolate`. That view can only send to groups that its parent's could, and only follows ones that its parent's was in or followed.
