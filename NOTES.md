@@ -1,15 +1,22 @@
 # Notes
 
+## Open questions
+- Should a locked mask inside a drive keep the sandbox's copy of that drive? It does, as any mount of a follower's own does, since an unlocked mount's removal "spreads just as today". So I don't count it against rule 12. But the sandbox can't unmount either of them, so the drive is busy until it ends or is confined to somewhere else.
+- Is a locked mount still "on" a folder once an unlocked one has arrived underneath it? I take it that it is, both for a bind that isn't recursive and for a shut folder. Otherwise either could show what the mask hid.
+
 ## Rules that must always hold
-1. A drive that I attach under a shared mount shows up in all its peers and followers that show that folder. When I unmount or detach the drive itself, through any peer, that spreads the same way.
+1. A drive that I attach under a shared mount shows up in all its peers and followers that show that folder. When I unmount or detach the drive itself, through any peer where it isn't locked, that spreads the same way.
 2. Nothing that I mount or unmount in a follower ever changes what its source sees. Nor does detaching a tree there, even a bind of the source, unless the source is within the detach's reach, or itself follows a group whose peers all are.
 3. Nothing that's mounted elsewhere ever appears in my private tree, and nothing that I mount there gets out.
 4. No view ever has more mounts than its limit. An operation that's refused, for that or any other reason, changes nothing anywhere.
-5. A detached mount keeps working for as long as anyone uses it, and is freed exactly when its last user leaves.
+5. A detached mount keeps working, apart from its shut folders, for as long as anyone uses it, and is freed exactly when its last user leaves.
 6. A path leads to the topmost mount at each step, in my own view.
 7. When I ask why a mount is there, I'm told who really asked for it, and how it reached me.
 8. Apart from the named mount and its copies, a detach takes nothing off a mount outside its reach, unless that mount follows, directly or through others, a group whose peers are all within the reach. README.md says what the reach is.
 9. No detach takes much longer than going through the table.
+10. A folder that a task can't reach just after it's confined stays out of reach, for it and its later descendants. The only exceptions are folders made later, a volume that they mount afresh, and other tasks' changes of mounts.
+11. Confining adds or removes no mount in any other view, and takes not much longer than ending the view would.
+12. When the host unmounts a drive, no lock keeps a copy of it.
 
 ## Other rules
 Where SPEC.md is silent, the package follows Linux's shared subtrees, apart from how far a detach spreads and the first three rules here.
@@ -18,15 +25,22 @@ Where SPEC.md is silent, the package follows Linux's shared subtrees, apart from
 - A mount on `/` is seen by every task of the view.
 - An unmount removes a copy only if it's directly on a peer or follower of the named mount's parent, and everything inside it goes too. It's the parent's link that counts, so a copy that was made private still goes.
 - Where an inner mount's removal spreads only within a detach's reach, it's the copy that has to be within it. So one that covers a copy of the named mount stays, though what it's on is within the reach.
-- A copy that stayed for a follower's mount inside it doesn't go when that does. The drive stays busy until the follower unmounts the copy too, or ends.
-- A mask doesn't outlast a mount above it. If a sandbox masks /home/ann and its host then binds /home on /home, the copy covers the mask, and the sandbox sees /home/ann again. The sandbox can only prevent that by no longer following the host there.
+- A copy that stayed for a follower's mount inside it doesn't go when that does. The drive stays busy until the follower unmounts the copy too, which it can't if that's locked, or is confined to somewhere else, or ends.
+- A mask doesn't outlast a mount above it, even if it's locked. If a sandbox masks /home/ann and its host then binds /home on /home, the copy covers the mask, and the sandbox sees /home/ann again. The sandbox can only prevent that by no longer following the host there.
 - A mount that arrives where there's one already goes underneath it. When a copy is removed, what covered it stays at that path.
 - When a group loses its last peer, its followers follow its source, or no longer follow anything if it had none.
 - A follower that's made shared starts a group of its own, and goes on following.
 - A new mount is shared if it's put in a shared one, and otherwise private. A bind has its original's peers and source, even inside a follower or a private mount.
 - `set_propagation` doesn't reach the mounts that are covered at its path. A fork's `:follow` and `:isolate` apply to every mount.
-- `set_propagation` on `/` doesn't reach an old root that a sandbox has covered. That root goes on getting drives that no absolute path reaches, and they count toward the limit, so they can block the host.
+- `set_propagation` on `/` doesn't reach an old root that a sandbox has covered. That root goes on getting drives that no absolute path reaches, and they count toward the limit, so they can block the host. Confining the sandbox takes that root away.
 - The end of a view unmounts nothing in any other.
+- Confining takes a task and a path, which names a topmost mount and may be `/`. That mount becomes the view's root, all that's inside it stays and is locked for good, every other mount leaves as when a view ends, and the working folder becomes `/`. It's refused for a bad task or path, and then as busy if another task has the view.
+- A mount that stays after a confining is handed on like any follower, if its source's last peer left.
+- Unmounting or detaching a locked mount is refused as locked. The refusal for a view's root comes first, and busy comes after.
+- A copy of a locked mount is locked, in any view. A new mount, the top of a bind and their copies start unlocked.
+- A bind that isn't recursive is refused as locked if its source's mount has a locked mount on a folder that it would show. That comes after the checks of its paths, and before the limit.
+- The removal of a locked inner mount takes a copy only if the mount that the copy is inside goes too. That of an unlocked mount takes even locked copies, and so decides for a copy that both reach.
+- If a mount is detached while locked mounts are on some of its folders, those stay shut in it. A path that steps into one is refused as locked, in every call, and that comes before the refusal for a detached mount.
 - A limit counts the view's root and covered mounts, but not detached ones. A copied view starts with its parent's limit, and a limit can't be set below the view's size.
 - A full follower blocks its source's mounts, and the refusal names its view.
 - A mount's users are the tasks whose working folder is in it, and the holds on its folders.
