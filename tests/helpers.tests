@@ -33,3 +33,8 @@ pub fn layout(table: Table, task: TaskId) -> Text {
   rows = table.list(task).map(info => (table.path_of(info.id) else panic("it's listed"), info.root))
   rows.sorted_by(row => row.0[..]).map(((path, root)) => "{path}={table.describe(root)}").join(" ")
 }
+
+// Where a task's view has mounts, in sorted order.
+pub fn paths(table: Table, task: TaskId) -> Text {
+  layout(table, task).split(' ').map(entry => entry.cut('=').0).join(" ")
+}
