@@ -14,6 +14,7 @@ data Row {
   story: Story,
   group: Int? = none,
   source: Int? = none,
+  is_locked: Bool = false,
 }
 
 const probes: List<Text> = [".", "..", "/", "/a/b", "/b/a/a", "a/..", "../b", "/a/a/../../b", "/c"]
@@ -76,6 +77,7 @@ fn reason_of(refusal: Refusal) -> Text {
     :not_a_mount_point => "not_a_mount_point"
     :detached => "detached"
     :view_root => "view_root"
+    :locked => "locked"
     :busy => "busy"
     :over_limit(_, _) => "over_limit"
   }
@@ -112,6 +114,7 @@ fn table_rows(world: World) -> List<Row> {
         users: info.users,
         group: info.group?.number,
         source: info.source?.number,
+        is_locked: info.is_locked,
       })
     }
 
@@ -172,6 +175,7 @@ fn model_rows(model: Model) -> List<Row> {
         ..model_row(model, Spot { mount: i, folder: mount.root }),
         group: mount.group,
         source: mount.source,
+        is_locked: mount.is_locked,
       }
     })
 

@@ -38,3 +38,9 @@ pub fn layout(table: Table, task: TaskId) -> Text {
 pub fn paths(table: Table, task: TaskId) -> Text {
   layout(table, task).split(' ').map(entry => entry.cut('=').0).join(" ")
 }
+
+// The same, for just the mounts that are locked.
+pub fn locked_paths(table: Table, task: TaskId) -> Text {
+  locked = table.list(task).filter(info => info.is_locked)
+  locked.map(info => table.path_of(info.id) else panic("it's listed")).sorted().join(" ")
+}

@@ -25,6 +25,7 @@ pub data Mount {
   group: Int? = none,
   source: Int? = none,
   family: Int,
+  is_locked: Bool = false,
   story: Story,
 }
 
@@ -93,7 +94,7 @@ pub fn Model.apply(edit self, step: Step) {
       shown = @attached(task, source)
       target = @top(@attached(task, path))
       var tree = @cutting(shown.mount, child => recursive and child.starts_with(shown.folder + "/"))
-      (tree[0].root, tree[0].family) = (shown.folder, @number())
+      (tree[0].root, tree[0].family, tree[0].is_locked) = (shown.folder, @number(), false)
       @attach(tree, target, Story { ..story, action: "bind {source} {path}" })
     }
     :unmount(path) => @unmount(@mount_at(task, path), is_lazy: false)
@@ -105,6 +106,7 @@ pub fn Model.apply(edit self, step: Step) {
       @mounts[top].on = none
       @remove(@in_view(task.view).filter(mount => not kept.has(mount)))
       @tasks[step.task] = Task { ..task, working: @root_spot(top) }
+      for mount in @in_view(task.view) { @mounts[mount].is_locked = true }
     }
     :set_propagation(path, how, recursive) => {
       top = @mount_at(task, path)
@@ -313,6 +315,7 @@ fn Model.attach(edit self, take tree: List<Mount>, target: Spot, story: Story) {
 
 fn Model.unmount(edit self, top: Int, is_lazy: Bool) {
   if @mounts[top].on is none { fail Refused { reason: "view_root" } }
+  if @mounts[top].is_locked { fail Refused { reason: "locked" } }
   named = @descendants(top)
   if not is_lazy and (named.size > 1 or @users(top) > 0) { fail Refused { reason: "busy" } }
 
