@@ -17,3 +17,15 @@ fn Table.has_lock_inside(self, place: Place) -> Bool {
 
   false
 }
+
+// Takes the mounts that would go with a tree if none of it were locked, and leaves out each copy
+// that only a locked mount's removal reaches, unless it's inside a mount that goes.
+fn Table.spare_locks(self, tree: [Branch], take leaving: List<Slot<Mount>>) -> List<Slot<Mount>> {
+  if not tree.any(branch => @mounts.at(branch.mount).is_locked) { return leaving }
+
+  // The top isn't locked, so it's still the first, and the reach is the same.
+  unlocked = tree.filter(branch => not @mounts.at(branch.mount).is_locked)
+  asked = Set.of(@copies_of(unlocked))
+  going = @with_inside([tree[0].mount] + leaving.filter(mount => asked.has(mount)))
+  leaving.filter(mount => going.has(mount))
+}

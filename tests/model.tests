@@ -336,17 +336,28 @@ fn Model.unmount(edit self, top: Int, is_lazy: Bool) {
   if not is_lazy and (named.size > 1 or @users(top) > 0) { fail Refused { reason: "busy" } }
 
   reach = named + @copies(top).flat_map(other => [other] + @inside(other))
-  var asked = copy named
+  var asked = copy named, regardless = copy named
   for mount in named {
     on = @mounts[mount].on else continue
     group = @mounts[on.mount].group else continue
     has_peer_outside = @matching(peer => peer.group == group).any(peer => not reach.has(peer))
     for other in @copies(mount) {
-      if mount == top or not has_peer_outside or reach.has(other) { asked.push_unique(other) }
+      if mount != top and has_peer_outside and not reach.has(other) { continue }
+      asked.push_unique(other)
+      if not @mounts[mount].is_locked { regardless.push_unique(other) }
     }
   }
 
-  @remove(asked.filter(mount => @inside(mount).all(each => asked.has(each))))
+  // One that stays can keep others, both those that it's inside and those inside it.
+  loop {
+    going = asked.filter(mount => {
+      @inside(mount).all(each => asked.has(each))
+        and (regardless.has(mount) or @outer(mount) is some(outer) and asked.has(outer))
+    })
+
+    if going == asked { return @remove(going) }
+    asked = going
+  }
 }
 
 // A mount's copies on its parent's peers and followers.
@@ -362,6 +373,12 @@ fn Model.inside(self, mount: Int) -> List<Int> {
   @children(mount)
     .filter(child => @mounts[child].on != @root_spot(mount))
     .flat_map(child => @descendants(child))
+}
+
+// The mount that one is directly inside, which isn't one that it only covers.
+fn Model.outer(self, mount: Int) -> Int? {
+  on = try @mounts[mount].on
+  if on == @root_spot(on.mount) { @outer(on.mount) } else { on.mount }
 }
 
 fn Model.remove(edit self, leaving: [Int]) {
