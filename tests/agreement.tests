@@ -121,9 +121,12 @@ fn table_rows(world: World) -> List<Row> {
     expect listed.size == world.table.view(id).mounts
     rows.append(listed.sorted_by(row => row.key[..]))
     for path in probes {
-      rows.push(table_row(world, keys, world.table.resolve(id, path) catch :no_such_folder {
+      found = world.table.resolve(id, path) catch refusal {
+        rows.push(refused_row(reason_of(refusal)))
         continue
-      }))
+      }
+
+      rows.push(table_row(world, keys, found))
     }
   }
 
@@ -132,6 +135,11 @@ fn table_rows(world: World) -> List<Row> {
   }
 
   rows
+}
+
+fn refused_row(reason: Str) -> Row {
+  story = Story { task: 0, view: 0, action: "", route: "", arrived_in: 0 }
+  Row { key: "refused", shows: reason, users: 0, story }
 }
 
 fn table_row(world: World, keys: Map<MountId, Text>, at: Location) -> Row {
@@ -181,7 +189,12 @@ fn model_rows(model: Model) -> List<Row> {
 
     rows.append(listed.sorted_by(row => row.key[..]))
     for path in probes {
-      rows.push(model_row(model, model.walk(task, path) catch _ { continue }))
+      found = model.walk(task, path) catch refused {
+        rows.push(refused_row(refused.reason))
+        continue
+      }
+
+      rows.push(model_row(model, found))
     }
   }
 
