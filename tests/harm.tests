@@ -4,7 +4,7 @@ import mounts { MountId, MountInfo }
 import random { Rng }
 import ./steps { Call, Step, World }
 
-fn stir(edit world: World, edit rng: Rng, count: Int) {
+pub fn stir(edit world: World, edit rng: Rng, count: Int) {
   for _ in 0..count { _ = world.attempt(world.draw(edit rng, world.running())) }
 }
 
@@ -22,7 +22,7 @@ fn run_wild(edit world: World, edit rng: Rng, first: Int, check: fn(World)) {
   }
 }
 
-fn listings(world: World, tasks: [Int]) -> List<List<MountInfo>> {
+pub fn listings(world: World, tasks: [Int]) -> List<List<MountInfo>> {
   tasks.map(task => world.table.list(world.tasks[task]))
 }
 
