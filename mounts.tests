@@ -17,5 +17,5 @@ test "nothing is left once every task has ended and every hold is released" (see
   table = world.table
   expect table.mounts.size() == 0 and table.groups.size() == 0 and table.views.size() == 0
   expect table.tasks.size() == 0 and table.holds.size() == 0 and table.storage.size() == 0
-  expect table.stacks.is_empty()
+  expect table.stacks.is_empty() and table.shut.is_empty()
 }

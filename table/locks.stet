@@ -37,7 +37,7 @@ fn Table.shut_folders(edit self, leaving: [Slot<Mount>]) {
   for mount in leaving {
     if not @mounts.at(mount).may_have_locks or @mounts.at(mount).users == 0 { continue }
     folders = @locked_folders(mount)
-    if not folders.is_empty() { @mounts.at(mount).shut = Frozen.of(folders) }
+    if not folders.is_empty() { @shut[mount] = folders }
   }
 }
 
@@ -53,7 +53,5 @@ fn Table.locked_folders(self, host: Slot<Mount>) -> Set<Folder> {
 }
 
 inline fn Table.check_open(self, place: Place) {
-  if @mounts.at(place.mount).shut is some(folders) and folders.has(place.folder) {
-    fail Refusal.locked
-  }
+  if @shut.get(place.mount) is some(folders) and folders.has(place.folder) { fail Refusal.locked }
 }

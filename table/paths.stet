@@ -39,7 +39,7 @@ pub fn Table.describe(self, location: Location) -> Text fails Refusal {
 // Makes each folder on a path that's missing, in whichever volume the task sees there.
 pub fn Table.make_folders(edit self, task: TaskId, path: Str) fails Refusal {
   var place = @start_of(@find_task(task), path)
-  if @mounts.at(place.mount).shut is not none { @check_way(place, path) }
+  if @shut.has(place.mount) { @check_way(place, path) }
   for name in path.split('/') {
     place = @step(place, name) else {
       Place { ..place, folder: @volume_of(place.mount).make_child(place.folder, name) }
