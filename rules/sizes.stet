@@ -63,3 +63,7 @@ spec fn Table.is_new_view(self, before: Table, view: Slot<View>, like: Slot<View
     and @size(view) == before.size(like)
     and @views.get(view)?.limit == before.views.get(like)?.limit
 }
+
+spec fn Table.keeps_limits(self, before: Table) -> Bool {
+  every view: Slot<View> { @views.get(view)?.limit == before.views.get(view)?.limit }
+}
