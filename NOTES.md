@@ -34,13 +34,11 @@ Where SPEC.md is silent, the package follows Linux's shared subtrees, apart from
 - `set_propagation` doesn't reach the mounts that are covered at its path. A fork's `:follow` and `:isolate` apply to every mount.
 - `set_propagation` on `/` doesn't reach an old root that a sandbox has covered. That root goes on getting drives that no absolute path reaches, and they count toward the limit, so they can block the host. Confining the sandbox takes that root away.
 - The end of a view unmounts nothing in any other.
-- Confining takes a task and a path, which names a topmost mount and may be `/`. That mount becomes the view's root, all that's inside it stays and is locked for good, every other mount leaves as when a view ends, and the working folder becomes `/`. It's refused for a bad task or path, and then as busy if another task has the view.
+- A confining's path names a topmost mount, and may be `/`. The other mounts leave as when a view ends, and the limit is unchanged. It's refused for a bad task or path, and then as busy if another task has the view.
 - A mount that stays after a confining is handed on like any follower, if its source's last peer left.
-- Unmounting or detaching a locked mount is refused as locked. The refusal for a view's root comes first, and busy comes after.
-- A copy of a locked mount is locked, in any view. A new mount, the top of a bind and their copies start unlocked.
-- A bind that isn't recursive is refused as locked if its source's mount has a locked mount on a folder that it would show. That comes after the checks of its paths, and before the limit.
-- The removal of a locked inner mount takes a copy only if the mount that the copy is inside goes too. That of an unlocked mount takes even locked copies, and so decides for a copy that both reach.
-- If a mount is detached while locked mounts are on some of its folders, those stay shut in it. A path that steps into one is refused as locked, in every call, and that comes before the refusal for a detached mount.
+- The refusal for a lock comes after that for a view's root, and before busy. For a bind, it comes after the checks of its paths, and before the limit. For a shut folder, it comes before that for a detached mount.
+- A copy of a locked mount is locked in any view. So a confined peer's bind can give the host locked mounts, which it can remove by detaching that bind.
+- If a detach reaches a copy through both a locked mount and an unlocked one, it goes as the unlocked one's copy.
 - A limit counts the view's root and covered mounts, but not detached ones. A copied view starts with its parent's limit, and a limit can't be set below the view's size.
 - A full follower blocks its source's mounts, and the refusal names its view.
 - A mount's users are the tasks whose working folder is in it, and the holds on its folders.

@@ -24,7 +24,7 @@ usb:/
 task 1 mounted it on /media/usb in view 1; it flowed to a follower of group 1 in view 2
 ```
 
-demo/main.stet goes on to limits and detached mounts. Build and run it with `stet build demo/main.stet -o tmp/demo && tmp/demo`.
+demo/main.stet goes on to limits, detached mounts and confining. Build and run it with `stet build demo/main.stet -o tmp/demo && tmp/demo`.
 
 ## Calls
 
@@ -41,22 +41,42 @@ A *volume* is a tree of folders, such as a drive. A *view* is a tree of mounts, 
 | `bind(task, source, path)` | Shows a folder, with the mounts inside it, at another path too. |
 | `unmount(task, path)` | Removes a mount that's idle, and its copies. |
 | `detach(task, path)` | Removes a tree of mounts even if it's in use, and its copies. A bind's original keeps its mounts. |
+| `confine(task, path)` | Makes a mount the root of the task's view, drops all that's outside it, and locks the rest. |
 | `set_propagation(task, path, how)` | Makes a tree of mounts `:shared`, `:follower` or `:private`. Like `bind`, it takes `recursive: false` for one mount alone. |
 | `set_limit(task, limit)`, `view(task)` | Set a view's mount limit, and report its size. |
 | `resolve(task, path)`, `describe(location)` | Find the mount, volume and folder that a path leads to, and put that in words. |
 | `why(task, path)`, `explain(mount)` | Say who asked for a mount, and how it got there, as a record that also prints. |
-| `list(task)`, `path_of(mount)` | List a view's mounts with their groups, and say where one is. |
+| `list(task)`, `path_of(mount)` | List a view's mounts with their groups and locks, and say where one is. |
 | `change_folder(task, path)`, `hold(task, path)`, `held(hold)`, `release(hold)` | Use a mount, as a working folder or an open file does. |
 | `users(mount)`, `is_attached(mount)`, `mount_count(volume)` | Say what's still alive, and why. |
 
-A call that can't be done fails with a `Refusal`, such as `:busy` or `:over_limit(view, limit)`. To give a sandbox a root of its own, bind or mount on `/`, and then `change_folder` to `/`, since a working folder stays where it was. The table has no files, links or permissions, so it's for your kernel to decide who may make each call. NOTES.md has the finer rules.
+A call that can't be done fails with a `Refusal`, such as `:busy` or `:over_limit(view, limit)`. The table has no files, links or permissions, so it's for your kernel to decide who may make each call. NOTES.md has the finer rules.
 
 Ids and locations belong to the table that gave them. `describe` can panic on a location from a later copy of the table.
 
+### Giving a sandbox a root of its own
+
+Arrange the sandbox's mounts under one mount, and confine it to that. A mount on `/` isn't enough, since that only covers the host's tree, and the sandbox can detach it.
+
+```stet
+sandbox = table.fork(host, :follow)
+_ = table.mount(sandbox, image, "/run/box")
+_ = table.bind(sandbox, "/media", "/run/box/media")
+_ = table.mount(sandbox, blank, "/run/box/media/key")  // This is a mask, which hides a folder.
+table.confine(sandbox, "/run/box")
+```
+
+The sandbox now has just those mounts and any drives in /media, and it's at its new `/`. It still gets the host's new drives there, and loses those that the host unmounts. It can mount, bind and fork, and be confined again. But the mounts that it kept are *locked*, and so are their copies, apart from the top of a bind. These are refused as `:locked`:
+- Unmounting or detaching a locked mount.
+- A bind with `recursive: false` that would show a folder which has a locked mount on it.
+- A path that steps into a *shut* folder, which had a locked mount on it when its own mount was detached.
+
+So a folder that it can't reach just after it's confined stays out of reach, for it and its later descendants. The exceptions are folders made later, a volume that they mount afresh, and other tasks' changes of mounts. It's for your kernel to say which volumes they may mount.
+
 If you build sandboxes, beware of three things:
 - A follower whose view is at its limit blocks its source's mounts.
-- A mount that arrives above a mask, which is a mount that a sandbox hides a folder with, can show the masked folder again.
-- A copy that stayed for a follower's own mount keeps the drive busy until the follower unmounts that copy or ends.
+- The host's later changes can still uncover a folder, even in a confined sandbox. A mount that arrives above a mask can show the masked folder again, and the host's unmount takes even the locked copies of a mount.
+- A copy that stayed for a follower's own mount keeps the drive busy until the follower unmounts that copy or ends. A confined sandbox can't unmount a locked one, so a mask inside a drive keeps it busy.
 
 ### How far a detach spreads
 
@@ -65,10 +85,11 @@ To take down a jail, detach it. A detach's *reach* is the named mount, its copie
 - If an inner mount's parent has a peer outside the reach, that mount's removal spreads only within the reach. So if /jail is a bind of /media, detaching /jail leaves the drive on /media/usb. Detaching /jail/usb takes it from both.
 - If all that parent's peers are within the reach, the removal spreads to all their followers too. So a sandbox's own bind of /media loses the drive when the host's last /media goes.
 - A copy goes only if everything inside it goes too.
+- The removal of a locked inner mount takes a copy only if the mount that the copy is inside goes too.
 
 ## Speed
 
-A step of a path takes at most three hash lookups, however many mounts there are or are stacked there. These times are from one run of test/scale.stet on a four-core x86-64 machine.
+A step of a path takes at most four hash lookups, however many mounts there are or are stacked there. These times are from test/scale.stet on a four-core x86-64 machine.
 
 | Work | Time |
 |-|-|
@@ -76,6 +97,7 @@ A step of a path takes at most three hash lookups, however many mounts there are
 | The same among a million folders and 100,000 mounts | 1,400 ns |
 | Mount, bind or unmount, in a view of up to 100,000 mounts | 600 to 800 ns |
 | Fork a view of 100,000 mounts | 29 ms |
+| Confine such a view to half of its mounts | 5 ms |
 | Mount or unmount, reaching 100,000 sandboxes | 22 ms |
 | A bind that makes 3 million mounts, and the detach that removes them | 1.1 s and 2.8 s |
 
@@ -83,7 +105,7 @@ No call takes much longer than going through the table and the mounts that it ma
 - A change under a shared mount looks at all its peers and followers, even those that don't show the folder. Each bind of a shared folder is one more peer.
 - A detach of a tree with something inside a shared mount looks at all its reach, even the copies that stay.
 - When a group loses its last peer, it hands on each of its followers.
-- A bind looks at the folders in its source that any view has ever mounted on, or else at all the mounts in its source's mount, if they're fewer.
+- A bind looks at the folders in its source that any view has ever mounted on, or else at all the mounts in its source's mount, if they're fewer. One that isn't recursive only does so if that mount is locked, or is a bind of one that is, and then it also goes up each stack there.
 
 ## What's proved
 
@@ -98,11 +120,11 @@ These hold after any series of calls from `boot`. The numbers are those of the r
 **Who is a follower, and who is private (2, 3).** `set_propagation` gives the mounts that it names the role that was asked for. No other call opens up a private mount or lets a follower send. A fork that copies makes a new view, in which nothing is shared after `:follow`, and all is private after `:isolate`. That view can only send to groups that its parent's could, and only follows ones that its parent's was in or followed.
 - Only tested: which group a mount follows, if any, after a `set_propagation` or its source's end, and that a fork's copy is laid out like its original, with each link in the right place.
 
-**Limits (4).** A view's size is how many mounts it really has. A `mount` or a `bind` with a good task, volume and paths is refused just when it would put some view over its limit, and the refusal names such a view. Otherwise each view grows by exactly what was counted. No call ever tries to add a mount to a full view, so none can find that out halfway. A call that's refused, for any reason, leaves the whole table exactly as it was.
+**Limits (4).** A view's size is how many mounts it really has. A `mount` or a `bind` with a good task, volume and paths, and no lock in its way, is refused just when it would put some view over its limit, and the refusal names such a view. Otherwise each view grows by exactly what was counted. No call ever tries to add a mount to a full view, so none can find that out halfway. A call that's refused, for any reason, leaves the whole table exactly as it was.
 - Checked on every fork, before anything changes: that the mounts to copy are as many as the view's size.
-- Only tested: that no call but `set_limit` changes a limit.
+- Only tested: that no call but `set_limit` changes a limit, though that's proved of `confine`.
 
-**Users (5).** Each mount's count equals the working folders and holds that are in it. A mount with a user is never freed, and a detached one with none is never kept. `hold` and `fork` add one user, `release` and `exit` take one off, `change_folder` moves one, and none of them changes another count. Once its path names a mount other than the root, `unmount` is refused just when that has a user or a mount inside it. A volume's count of mounts is exact too, so it can't be removed under one.
+**Users (5).** Each mount's count equals the working folders and holds that are in it. A mount with a user is never freed, and a detached one with none is never kept. `hold` and `fork` add one user, `release` and `exit` take one off, `change_folder` moves one, and none of them changes another count. Once its path names a mount that's neither the root nor locked, `unmount` is refused just when that has a user or a mount inside it. A volume's count of mounts is exact too, so it can't be removed under one.
 - Only tested: that an old id never finds a later task, hold or mount.
 
 **Paths (6).** A path ends in its task's own view, or in the detached mount that the task is in. Nothing is mounted on the folder that it ends at, unless that's the working folder. `resolve` always ends, and never allocates.
@@ -111,6 +133,12 @@ These hold after any series of calls from `boot`. The numbers are those of the r
 **Explanations (7).** A new mount records the task, view and paths that asked for it. Each copy records the same request, the view that it arrived in, whether it came to a peer or a follower, and the group that was mounted in. `why` gives that record.
 - Only tested: what a fork adds, the records of the mounts inside a bind, that a record stays as it was, and the printed words.
 
+**Confining (11).** Once its path names a mount, `confine` is refused just when another task has the view. Otherwise that mount becomes the root and the task's working folder, all that's inside it stays in place and is locked, and every other mount leaves the view. No other view gains or loses a mount, or has one locked.
+- Only tested: that the mounts which stay keep their ids, peers, sources and explanations.
+
+**Locks (10).** A locked mount stays locked for as long as it's in a view, and `unmount` and `detach` refuse to name it. A new mount, the top of a bind and their copies start unlocked. A detach takes nothing out of a mount that stays, other than the named mount and copies of unlocked ones. If it detaches a mount that's in use, each folder there that had a locked mount is shut for as long as that mount lives, and `resolve` never ends at a shut folder.
+- Only tested: that a copy of a locked mount is locked, which binds a lock refuses, that no path passes through a shut folder, and that no other folder is shut. So rule 10 as a whole is only tested, and so is rule 12.
+
 **Checked as it runs:** that nothing follows a link to an empty slot, and that no number overflows. It isn't proved that no call panics, and the claims above say nothing of one that does.
 
-**The tests.** Besides examples, thousands of random runs compare all that a caller can see with a plain model after each call, and others let a sandbox do what it likes and check that nobody else's mounts change. Others check that binding a folder and detaching the bind changes nothing, and that a drive removed through any peer goes everywhere. One checks that nothing is left when all have ended. Speed (9) is only tested, by the clock, with limits some 20 to 40 times the real times. test/scale.stet has the runs above, test/crowds.stet times small calls in crowded tables, and test/shapes.stet times large calls in awkward ones.
+**The tests.** Besides examples, thousands of random runs compare all that a caller can see with a plain model after each call, and others let a sandbox do what it likes and check that nobody else's mounts change. Others check that binding a folder and detaching the bind changes nothing, and that a drive removed through any peer goes everywhere. Others let a confined task and its descendants do what they like, and check after each call that no path leads to a folder that was out of reach, or that the host can still remove a drive. One checks that nothing is left when all have ended. Speed (9, 11) is only tested, by the clock, with limits some 20 to 40 times the real times. test/scale.stet has the runs above, test/crowds.stet times small calls in crowded tables, and test/shapes.stet times large calls in awkward ones.

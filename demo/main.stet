@@ -1,4 +1,5 @@
 // A host starts a sandbox that hides /home, and still notices a drive that's plugged in later.
+// Then it's confined to a root of its own.
 
 import mounts { Table, TaskId }
 
@@ -39,4 +40,14 @@ fn main() {
   Console.print("  mounts of the drive that are alive: {table.mount_count(usb)}")
   table.release(open_folder)
   Console.print("  and once it's closed: {table.mount_count(usb)}")
+
+  Console.print("The sandbox masks /media/card, and is confined to /media.")
+  table.set_limit(sandbox, 10)
+  _ = table.bind(sandbox, "/media", "/media")
+  _ = table.mount(sandbox, scratch, "/media/card")
+  table.confine(sandbox, "/media")
+  for path in ["/..", "/card"] { show(table, "the sandbox", sandbox, path) }
+  table.unmount(sandbox, "/card") catch refusal {
+    Console.print("  it can't unmount that: {refusal}")
+  }
 }

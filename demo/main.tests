@@ -19,5 +19,9 @@ test "the demo tells its story" {
     "  the sandbox sees disk:/media/usb at /media/usb",
     "  mounts of the drive that are alive: 1",
     "  and once it's closed: 0",
+    "The sandbox masks /media/card, and is confined to /media.",
+    "  the sandbox sees disk:/media at /..",
+    "  the sandbox sees scratch:/ at /card",
+    "  it can't unmount that: a mount there is locked",
   ]
 }
