@@ -1,8 +1,9 @@
 # Notes
 
 ## Open questions
-- Should a locked mask inside a drive keep the sandbox's copy of that drive? It does, as any mount of a follower's own does, since an unlocked mount's removal "spreads just as today". So I don't count it against rule 12. But the sandbox can't unmount either of them, so the drive is busy until it ends or is confined to somewhere else.
-- Is a locked mount still "on" a folder once an unlocked one has arrived underneath it? I take it that it is, both for a bind that isn't recursive and for a shut folder. Otherwise either could show what the mask hid.
+- Should a confined task be able to go back with any hold, as the ticket's words allow? That would break rule 10, since a hold on /home from before the confining would let it out. So I keep the rule, and refuse such a call as locked. README.md says which holds it can use. If a hold that you pass in is meant to grant its folder, rule 10 needs another exception.
+- Is it all right that this is judged a mount at a time? An older hold is refused if a locked mount hides it, even if the task can reach the same folders through another mount, as after a bind of /a on /a. So is one in a detached mount whose folders it only reaches through several, or whose drive came and went after the confining. Rule 10 would allow those.
+- Should going back to a shut folder be refused, even for a task that isn't confined? It is, as locked, since "." couldn't lead there (rules 5 and 13).
 
 ## Rules that must always hold
 1. A drive that I attach under a shared mount shows up in all its peers and followers that show that folder. When I unmount or detach the drive itself, through any peer where it isn't locked, that spreads the same way.
@@ -17,6 +18,8 @@
 10. A folder that a task can't reach just after it's confined stays out of reach, for it and its later descendants. The only exceptions are folders made later, a volume that they mount afresh, and other tasks' changes of mounts.
 11. Confining adds or removes no mount in any other view, and takes not much longer than ending the view would.
 12. When the host unmounts a drive, no lock keeps a copy of it.
+13. When going back succeeds, "." leads to exactly the mount and folder that the hold names, and no other task has moved.
+14. Going back adds or removes no mount in any view.
 
 ## Other rules
 Where SPEC.md is silent, the package follows Linux's shared subtrees, apart from how far a detach spreads and the first three rules here.
@@ -26,6 +29,7 @@ Where SPEC.md is silent, the package follows Linux's shared subtrees, apart from
 - An unmount removes a copy only if it's directly on a peer or follower of the named mount's parent, and everything inside it goes too. It's the parent's link that counts, so a copy that was made private still goes.
 - Where an inner mount's removal spreads only within a detach's reach, it's the copy that has to be within it. So one that covers a copy of the named mount stays, though what it's on is within the reach.
 - A copy that stayed for a follower's mount inside it doesn't go when that does. The drive stays busy until the follower unmounts the copy too, which it can't if that's locked, or is confined to somewhere else, or ends.
+- A locked mask inside a drive keeps the sandbox's copy of that drive in the same way, which doesn't count against rule 12. The sandbox can't unmount either of them.
 - A mask doesn't outlast a mount above it, even if it's locked. If a sandbox masks /home/ann and its host then binds /home on /home, the copy covers the mask, and the sandbox sees /home/ann again. The sandbox can only prevent that by no longer following the host there.
 - A mount that arrives where there's one already goes underneath it. When a copy is removed, what covered it stays at that path.
 - When a group loses its last peer, its followers follow its source, or no longer follow anything if it had none.
@@ -37,6 +41,8 @@ Where SPEC.md is silent, the package follows Linux's shared subtrees, apart from
 - A confining's path names a topmost mount, and may be `/`. The other mounts leave as when a view ends, and the limit is unchanged. It's refused for a bad task or path, and then as busy if another task has the view.
 - A mount that stays after a confining is handed on like any follower, if its source's last peer left.
 - The refusal for a lock comes after that for a view's root, and before busy. For a bind, it comes after the checks of its paths, and before the limit. For a shut folder, it comes before that for a detached mount.
+- A locked mount is still on its folder after another arrives underneath it, both for a bind that isn't recursive and for a shut folder.
+- Folders are shut however their mount is detached, even by a confining or the end of a view. A locked mount that only covers a mount shuts none of its folders.
 - A copy of a locked mount is locked in any view. So a confined peer's bind can give the host locked mounts, which it can remove by detaching that bind.
 - If a detach reaches a copy through both a locked mount and an unlocked one, it goes as the unlocked one's copy.
 - A limit counts the view's root and covered mounts, but not detached ones. A copied view starts with its parent's limit, and a limit can't be set below the view's size.
@@ -44,6 +50,8 @@ Where SPEC.md is silent, the package follows Linux's shared subtrees, apart from
 - A mount's users are the tasks whose working folder is in it, and the holds on its folders.
 - A detached tree falls apart: each mount lives only for its own users, and `..` stops at its root. Nothing can be mounted in one or bound from it.
 - A hold belongs to no task. It isn't copied by a fork or ended by an exit.
+- Going back is refused for an unknown task, then an unknown hold, then a mount in another view, and last for a lock. A detached mount is in no view, so it doesn't matter which one it came from.
+- A task that isn't confined can go back to a folder that's inside a shut one.
 - An empty path is refused. Names are compared byte for byte.
 - An explanation gives paths as the task wrote them, and of several forks names only the last.
 - A small change may take as long as going through the table, in the cases that README.md lists. So the time for many binds of a shared folder grows with the square of their number, and so does that for ending nested sandboxes from the inside out, over many followers.
