@@ -73,6 +73,7 @@ fn reason_of(refusal: Refusal) -> Text {
     :unknown_task => "unknown_task"
     :unknown_volume => "unknown_volume"
     :unknown_hold => "unknown_hold"
+    :other_view => "other_view"
     :no_such_folder => "no_such_folder"
     :not_a_mount_point => "not_a_mount_point"
     :detached => "detached"
