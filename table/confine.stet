@@ -129,4 +129,8 @@ fn Table.lock_view(edit self, view: Slot<View>) {
     edit mount = @mounts.at(branch.mount)
     (mount.is_locked, mount.may_have_locks) = (true, true)
   }
+
+  @last_confining += 1
+  outer = @views.at(view).confining
+  @views.at(view).confining = Frozen.of(Confining { number: @last_confining, outer })
 }
