@@ -126,6 +126,26 @@ pub spec fn Volume.lies_within(self, folder: Folder, outer: Folder) -> Bool {
       and @lies_within(entry.parent, outer)
 }
 
+// Whether a folder comes first in a walk that visits each one just before all that's inside it.
+pub fn Volume.comes_before(self, first: Folder, second: Folder) -> Bool {
+  var a = first, b = second
+  while @depth(a) > @depth(b) { a = @rise(a, to: @depth(b)) }
+  while @depth(b) > @depth(a) { b = @rise(b, to: @depth(a)) }
+  if a == b { return @depth(first) < @depth(second) }
+
+  // Folders of the same depth have leaps of the same length.
+  while @parent(a) != @parent(b) {
+    (a, b) = if @leap(a) != @leap(b) { (@leap(a), @leap(b)) } else { (@parent(a), @parent(b)) }
+  }
+
+  u32(a) < u32(b)
+}
+
+// Takes the longest step up that doesn't pass a depth.
+fn Volume.rise(self, folder: Folder, to: u32) -> Folder {
+  if @depth(@leap(folder)) >= to { @leap(folder) } else { @parent(folder) }
+}
+
 // Marks a folder and all that it's inside, for good.
 pub fn Volume.mark(edit self, folder: Folder) {
   if @marked.has(folder) { return }

@@ -46,3 +46,21 @@ test "the marked folders inside one are those on the way to a mark" (picks: List
     }
   }
 }
+
+test "folders are in the order of their ways down from the top" (picks: List<(u8, u8)>) {
+  // Each pick adds a branch, which is long enough to have leaps.
+  var volume = Volume.new("disk"), ways: List<List<u32>> = [[0]]
+  for i, (pick, length) in picks.first_items(12) {
+    var way = copy ways[Int(pick) % ways.size]
+    for _ in 0..=length % 20 {
+      way.push(u32(volume.make_child(Folder(way[way.size - 1]), "{i}")))
+      ways.push(way)
+    }
+  }
+
+  for a, first in ways {
+    for b, second in ways {
+      expect volume.comes_before(Folder(u32(a)), Folder(u32(b))) == (first < second)
+    }
+  }
+}
