@@ -6,13 +6,15 @@ part of mounts
 // folder that has a locked mount on it, so the place itself has none.
 fn Table.has_lock_inside(self, place: Place) -> Bool {
   if not @mounts.at(place.mount).may_have_locks { return false }
-  for bottom in @stacks_inside(place) {
-    // One that's unlocked may have arrived underneath.
-    var next = some(bottom)
-    while next is some(mount) {
-      if @mounts.at(mount).is_locked { return true }
-      next = @mounts.at(mount).above
-    }
+  @stacks_inside(place).any(bottom => @has_lock_from(bottom))
+}
+
+// Whether a stack has a locked mount. One that's unlocked may have arrived underneath.
+fn Table.has_lock_from(self, bottom: Slot<Mount>) -> Bool {
+  var next = some(bottom)
+  while next is some(mount) {
+    if @mounts.at(mount).is_locked { return true }
+    next = @mounts.at(mount).above
   }
 
   false
