@@ -33,6 +33,9 @@ spec fn Table.held_mount(self, hold: HoldId) -> MountId? {
   @mounts.id_if_alive(try @holds.get(try @holds.find(hold))?.place.mount)
 }
 
+// The same with its folder, by the mount's slot.
+spec fn Table.held_place(self, hold: HoldId) -> Place? { @holds.get(try @holds.find(hold))?.place }
+
 // Whether every count is as it was, but for one more in `entered` and one fewer in `left`, and the
 // only mount that was freed is a detached one that this left with none.
 spec fn Table.moved_user(self, before: Table, left: MountId?, entered: MountId?) -> Bool {

@@ -58,6 +58,7 @@ fn Table.spare_locks(self, tree: [Branch], take leaving: List<Slot<Mount>>) -> L
 // Shuts the folders that have locked mounts on them, in each mount that's about to be detached and
 // will live on.
 fn Table.shut_folders(edit self, leaving: [Slot<Mount>]) {
+  claim every place: Place { @is_shut(place) or not (old self).is_shut(place) }
   claim every place: Place {
     leaving.has(place.mount) or @is_shut(place) == (old self).is_shut(place)
   }
@@ -71,6 +72,7 @@ fn Table.shut_folders(edit self, leaving: [Slot<Mount>]) {
   }
 
   for at, mount in leaving {
+    invariant every place: Place { @is_shut(place) or not (old self).is_shut(place) }
     invariant every place: Place {
       leaving.has(place.mount) or @is_shut(place) == (old self).is_shut(place)
     }
@@ -91,6 +93,10 @@ fn Table.shut_folders(edit self, leaving: [Slot<Mount>]) {
 
 // The same for the folder that one mount is on, if it stays in the view when its host leaves.
 fn Table.shut_site(edit self, mount: Slot<Mount>) {
+  claim every place: Place {
+    @is_shut(place) == ((old self).is_shut(place) or @is_locked(mount) and @site(mount) == place)
+  }
+
   if @mounts.at(mount).is_locked and @mounts.at(mount).site is some(site) {
     @shut.get_or_insert(site.mount, Set()).add(site.folder)
   }
