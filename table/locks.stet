@@ -72,11 +72,6 @@ fn Table.shut_folders(edit self, leaving: [Slot<Mount>]) {
   }
 
   for at, mount in leaving {
-    invariant every place: Place { @is_shut(place) or not (old self).is_shut(place) }
-    invariant every place: Place {
-      leaving.has(place.mount) or @is_shut(place) == (old self).is_shut(place)
-    }
-
     invariant if (old self).has_trees() {
       every each: Slot<Mount> {
         if @is_locked(each) and @site(each) is some(site) and leaving[..at].has(site.mount) {
