@@ -48,11 +48,30 @@ A *volume* is a tree of folders, such as a drive. A *view* is a tree of mounts, 
 | `why(task, path)`, `explain(mount)` | Say who asked for a mount, and how it got there, as a record that also prints. |
 | `list(task)`, `path_of(mount)` | List a view's mounts with their groups and locks, and say where one is. |
 | `change_folder(task, path)`, `hold(task, path)`, `held(hold)`, `release(hold)` | Use a mount, as a working folder or an open file does. |
+| `go_back(task, hold)` | Makes a held folder the task's working folder, even if it has been covered or detached. |
 | `users(mount)`, `is_attached(mount)`, `mount_count(volume)` | Say what's still alive, and why. |
 
 A call that can't be done fails with a `Refusal`, such as `:busy` or `:over_limit(view, limit)`. The table has no files, links or permissions, so it's for your kernel to decide who may make each call. NOTES.md has the finer rules.
 
 Ids and locations belong to the table that gave them. `describe` can panic on a location from a later copy of the table.
+
+### Going back to a held folder
+
+```stet
+here = table.hold(task, ".")
+table.change_folder(task, "/tmp")
+table.go_back(task, here)
+table.release(here)
+```
+
+Paths then lead on as they would for a task that had stayed there. A detached mount stays detached. The hold isn't used up, and needn't be this task's. These are the refusals, in order:
+
+| Refusal | When |
+|-|-|
+| `:unknown_task` | The task has ended. |
+| `:unknown_hold` | The hold has been released. |
+| `:other_view` | The held mount is in a view other than the task's. A detached one is in none. |
+| `:locked` | The held folder is shut, or the task is confined and the hold could let it out. The next section has both. |
 
 ### Giving a sandbox a root of its own
 
@@ -70,6 +89,12 @@ The sandbox now has just those mounts and any drives in /media, and it's at its 
 - Unmounting or detaching a locked mount.
 - A bind with `recursive: false` that would show a folder which has a locked mount on it.
 - A path that steps into a *shut* folder, which had a locked mount on it when its own mount was detached.
+- Going back with a hold that could lead out, such as one on /home from before the confining.
+
+A confined task, and any later descendant of it, can go back with a hold that any of them made since the confining, unless the folder is shut. With any other hold, the folder mustn't be at or inside one that's shut or has a locked mount on it, and one of these has to be true:
+- The held mount was in use just after the confining, and a path led to it. It may have been covered or detached since.
+- The held mount is in the task's view, and no lock hides it.
+- The held mount is detached, and a mount in the view that no lock hides has all its open folders, with no lock on any of them.
 
 So a folder that it can't reach just after it's confined stays out of reach, for it and its later descendants. The exceptions are folders made later, a volume that they mount afresh, and other tasks' changes of mounts. It's for your kernel to say which volumes they may mount.
 
@@ -98,6 +123,8 @@ A step of a path takes at most four hash lookups, however many mounts there are 
 | Mount, bind or unmount, in a view of up to 100,000 mounts | 600 to 800 ns |
 | Fork a view of 100,000 mounts | 29 ms |
 | Confine such a view to half of its mounts | 5 ms |
+| Confine such a view when every mount is held | 21 ms |
+| Go back to a held folder | 60 ns |
 | Mount or unmount, reaching 100,000 sandboxes | 22 ms |
 | A bind that makes 3 million mounts, and the detach that removes them | 1.1 s and 2.8 s |
 
@@ -105,6 +132,7 @@ No call takes much longer than going through the table and the mounts that it ma
 - A change under a shared mount looks at all its peers and followers, even those that don't show the folder. Each bind of a shared folder is one more peer.
 - A detach of a tree with something inside a shared mount looks at all its reach, even the copies that stay.
 - When a group loses its last peer, it hands on each of its followers.
+- A confined task that goes back with a hold from before its confining, or from outside, goes up the held folder's path. Unless a path led to that mount just after the confining, it then looks at its whole view. A hold from a sandbox inside it takes a step for each confining in between, and each of those keeps a few bytes for as long as a view or a hold is under it.
 - A bind looks at the folders in its source that any view has ever mounted on, or else at all the mounts in its source's mount, if they're fewer. One that isn't recursive only does so if that mount is locked, or is a bind of one that is, and then it also goes up each stack there.
 
 ## What's proved
@@ -124,11 +152,14 @@ These hold after any series of calls from `boot`. The numbers are those of the r
 - Checked on every fork, before anything changes: that the mounts to copy are as many as the view's size.
 - Only tested: that no call but `set_limit` changes a limit, though that's proved of `confine`.
 
-**Users (5).** Each mount's count equals the working folders and holds that are in it. A mount with a user is never freed, and a detached one with none is never kept. `hold` and `fork` add one user, `release` and `exit` take one off, `change_folder` moves one, and none of them changes another count. Once its path names a mount that's neither the root nor locked, `unmount` is refused just when that has a user or a mount inside it. A volume's count of mounts is exact too, so it can't be removed under one.
+**Users (5).** Each mount's count equals the working folders and holds that are in it. A mount with a user is never freed, and a detached one with none is never kept. `hold` and `fork` add one user, `release` and `exit` take one off, `change_folder` and `go_back` move one, and none of them changes another count. Once its path names a mount that's neither the root nor locked, `unmount` is refused just when that has a user or a mount inside it. A volume's count of mounts is exact too, so it can't be removed under one.
 - Only tested: that an old id never finds a later task, hold or mount.
 
 **Paths (6).** A path ends in its task's own view, or in the detached mount that the task is in. Nothing is mounted on the folder that it ends at, unless that's the working folder. `resolve` always ends, and never allocates.
 - Only tested: which folder a path names. The claims above take that as given, so the refusals for a bad path are only tested too.
+
+**Going back (13, 14).** When `go_back` succeeds, "." leads to just the mount and folder that the hold names, no other task has moved, and no hold has changed. No mount joins or leaves any view. It's refused for an unknown task, an unknown hold and another view, in that order, and for a shut folder. Its only other refusal is `:locked`, in a view that's marked as confined.
+- Only tested: which views are so marked, which holds a confined task can use, and that other paths lead on as for a task that stayed.
 
 **Explanations (7).** A new mount records the task, view and paths that asked for it. Each copy records the same request, the view that it arrived in, whether it came to a peer or a follower, and the group that was mounted in. `why` gives that record.
 - Only tested: what a fork adds, the records of the mounts inside a bind, that a record stays as it was, and the printed words.
@@ -136,9 +167,9 @@ These hold after any series of calls from `boot`. The numbers are those of the r
 **Confining (11).** Once its path names a mount, `confine` is refused just when another task has the view. Otherwise that mount becomes the root and the task's working folder, all that's inside it stays in place and is locked, and every other mount leaves the view. No other view gains or loses a mount, or has one locked.
 - Only tested: that the mounts which stay keep their ids, peers, sources and explanations.
 
-**Locks (10).** A locked mount stays locked for as long as it's in a view, and `unmount` and `detach` refuse to name it. A new mount, the top of a bind and their copies start unlocked. A detach takes nothing out of a mount that stays, other than the named mount and copies of unlocked ones. If it detaches a mount that's in use, each folder there that had a locked mount is shut for as long as that mount lives, and `resolve` never ends at a shut folder.
-- Only tested: that a copy of a locked mount is locked, which binds a lock refuses, that no path passes through a shut folder, and that no other folder is shut. So rule 10 as a whole is only tested, and so is rule 12.
+**Locks (10).** A locked mount stays locked for as long as it's in a view, and `unmount` and `detach` refuse to name it. A new mount, the top of a bind and their copies start unlocked. A detach takes nothing out of a mount that stays, other than the named mount and copies of unlocked ones. If a `detach`, a `confine` or an `exit` leaves a mount detached and in use, each folder there that had a locked mount is shut for as long as that mount lives, and `resolve` never ends at a shut folder.
+- Only tested: that a copy of a locked mount is locked, which binds a lock refuses, that no hold lets a confined task out, that no path passes through a shut folder, and that no other folder is shut. So rule 10 as a whole is only tested, and so is rule 12.
 
 **Checked as it runs:** that nothing follows a link to an empty slot, and that no number overflows. It isn't proved that no call panics, and the claims above say nothing of one that does.
 
-**The tests.** Besides examples, thousands of random runs compare all that a caller can see with a plain model after each call, and others let a sandbox do what it likes and check that nobody else's mounts change. Others check that binding a folder and detaching the bind changes nothing, and that a drive removed through any peer goes everywhere. Others let a confined task and its descendants do what they like, and check after each call that no path leads to a folder that was out of reach, or that the host can still remove a drive. One checks that nothing is left when all have ended. Speed (9, 11) is only tested, by the clock, with limits some 20 to 40 times the real times. test/scale.stet has the runs above, test/crowds.stet times small calls in crowded tables, and test/shapes.stet times large calls in awkward ones.
+**The tests.** Besides examples, thousands of random runs compare all that a caller can see with a plain model after each call, and others let a sandbox do what it likes and check that nobody else's mounts change. Others check that binding a folder and detaching the bind changes nothing, and that a drive removed through any peer goes everywhere. Others let a confined task and its descendants do what they like, and check after each call that no path or hold leads to a folder that was out of reach, or that the host can still remove a drive. Others check that no hold is refused whose folder a path could reach, and that a task which goes back sees what one that stayed does. One checks that nothing is left when all have ended. Speed (9, 11) is only tested, by the clock, with limits some 20 to 40 times the real times. test/scale.stet has the runs above, test/crowds.stet times small calls in crowded tables, and test/shapes.stet times large calls in awkward ones.
