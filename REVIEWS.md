@@ -30,3 +30,33 @@ README.md or NOTES.md names each of these gaps, or a milder form of it. I saw ea
 7. **A harmless older hold can be refused,** as the second open question in NOTES.md says. A follower holds /media/key, binds /media on /media, and is confined to /. Going back is refused as locked, though /media/key still leads to that folder.
 8. **Each confining keeps about 32 bytes, and no limit counts them.** One task that was confined to / 20 million times made the table use 620 MB, in 2 seconds.
 9. **`describe` panics** on a location from a later copy of the table, as README.md says.
+
+## 2027-01-09, a second review
+
+**I found no bug.** The first review mostly tried to get out of a sandbox, so I looked at spreading, unmounting, explanations and long runs.
+
+### What I tried
+- 15,000 random runs of up to 250 calls, from a project that imports the package, against a second model that I wrote in Python. It has folders 20 deep, and volumes that come and go. It compared each refusal, and each mount's place, links, users, lock and printed explanation. All agreed, apart from gap 5 below. It found each of three slips that I planted. The code from before the last ticket agrees with it too, in 2,000 runs without going back.
+- 5,000 runs in which a host and its peers mount, bind, unmount and detach at random. After each call, every idle follower, nested sandbox and jail had just the host's mounts.
+- 250 random tables, the largest with 2 million mounts. No call took over about 1,000 ns for each mount in the table.
+- 2 million sandboxes, each set up, nested, given a drive and ended. Memory stayed at 14 MB.
+
+### For the owner to decide
+These add to the nine above. The documents name or imply each, and I saw each one. The worst is first, and the host and "the sandbox" are as above.
+
+1. **The host can unmask a sandbox by a call that names neither /media nor the mask.** It binds /media on /jail, and then /jail on /jail. The sandbox's /media/key/secret now leads to disk:/media/key/secret. README.md warns of a mount that arrives above a mask, but not that it can come through any bind of that folder.
+2. **A mount on a bind of / hides the host's whole tree.** The host binds / on /jail, and mounts `image` on /jail. Its own / now leads to image:/, and /media is no such folder, for it and for a follower. Unmounting /jail is refused as no such folder, though unmounting / undoes it. A peer that's confined to / can do the same to the host, by a mount on /. That follows from rules 1 and 6, but nothing warns of it.
+3. **There are three more ways for a drive to stay busy.** In each, the host has `usb` on /media/usb and unmounts it, and `usb` keeps 1 mount, which a path still reaches. README.md's warning covers only a mount inside the drive.
+   - The sandbox was given the drive itself, by a bind of /media/usb on /run/box/usb. Its own unmount of that is refused as locked.
+   - The sandbox has made its / private. Its own unmount is refused as locked here too.
+   - A follower has made its / shared, bound /media on /jail with `recursive: false`, and mounted on /jail/usb. That slips a copy under the drive, so the host's unmount misses it.
+4. **Confining can be slower than the first review found:** 18 times as long as ending the view, and 65 times what it took before the last ticket. That's hard to square with rule 11 and with "keep their speed". I didn't count it as a bug, since even this takes a sixth of a second. Here 100,000 mounts hang at random depths off 100 chains of folders, and the task is confined to /:
+
+   | Folders down, at most | Mounts held | Ending the view | Confining, before the ticket | Confining now |
+   |-|-|-|-|-|
+   | 10 | all | 7 ms | 2.3 ms | 54 ms |
+   | 1,000 | 100 | 9 ms | 2.5 ms | 3.5 ms |
+   | 1,000 | 1,000 | 9 ms | 2.5 ms | 160 ms |
+
+5. **A lock that the sandbox can't see can make it lose a harmless hold.** The sandbox binds /media on /x, holds /x, and detaches /x. The host mounts on /media/key/secret, behind the mask, and the sandbox is confined again to /. Going back is refused as locked, and succeeds without the host's mount. README.md allows this hold if "open folders" means those that a path reaches, and the open questions in NOTES.md don't list the case.
+6. **An id from another table acts on the wrong record, with no refusal.** Copy a table, hold /a, restore the copy, and hold /b. Going back with the first hold leads to /b. Likewise, an `exit` with another table's first task ends this table's host. README.md says only that ids belong to their table.
