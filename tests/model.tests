@@ -402,7 +402,8 @@ fn Model.unmount(edit self, top: Int, is_lazy: Bool) {
     for other in @copies(mount) {
       if mount != top and has_peer_outside and not reach.has(other) { continue }
       asked.push_unique(other)
-      if not @mounts[mount].is_locked { regardless.push_unique(other) }
+      has_lock = @mounts[mount].is_locked or @mounts[other].is_locked
+      if mount == top or not has_lock { regardless.push_unique(other) }
     }
   }
 
