@@ -20,6 +20,7 @@
 12. When the host unmounts a drive, no lock keeps a copy of it.
 13. When going back succeeds, "." leads to exactly the mount and folder that the hold names, and no other task has moved.
 14. Going back adds or removes no mount in any view.
+15. A detach takes a locked mount only if it's a copy of the named mount, or is inside a mount that goes.
 
 ## Other rules
 Where SPEC.md is silent, the package follows Linux's shared subtrees, apart from how far a detach spreads and the first three rules here.
