@@ -393,7 +393,8 @@ fn Model.unmount(edit self, top: Int, is_lazy: Bool) {
   named = @descendants(top)
   if not is_lazy and (named.size > 1 or @users(top) > 0) { fail Refused { reason: "busy" } }
 
-  reach = named + @copies(top).flat_map(other => [other] + @inside(other))
+  copies = @copies(top)
+  reach = named + copies.flat_map(other => [other] + @inside(other))
   var asked = copy named, regardless = copy named
   for mount in named {
     on = @mounts[mount].on else continue
@@ -414,9 +415,12 @@ fn Model.unmount(edit self, top: Int, is_lazy: Bool) {
         and (regardless.has(mount) or @outer(mount) is some(outer) and asked.has(outer))
     })
 
-    if going == asked { return @remove(going) }
+    if going == asked { break }
     asked = going
   }
+
+  @remove(asked)
+  for other in copies { @mounts[other].is_locked = false }
 }
 
 // A mount's copies on its parent's peers and followers.
