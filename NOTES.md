@@ -17,7 +17,7 @@
 9. No detach takes much longer than going through the table.
 10. A folder that a task can't reach just after it's confined stays out of reach, for it and its later descendants. The only exceptions are folders made later, a volume that they mount afresh, and other tasks' changes of mounts.
 11. Confining adds or removes no mount in any other view, and takes not much longer than ending the view would.
-12. When the host unmounts a drive, no lock keeps a copy of it.
+12. When the host unmounts a drive, no copy that the unmount reaches stays locked.
 13. When going back succeeds, "." leads to exactly the mount and folder that the hold names, and no other task has moved.
 14. Going back adds or removes no mount in any view.
 15. A detach takes a locked mount only if it's a copy of the named mount, or is inside a mount that goes.
@@ -29,8 +29,7 @@ Where SPEC.md is silent, the package follows Linux's shared subtrees, apart from
 - A mount on `/` is seen by every task of the view.
 - An unmount removes a copy only if it's directly on a peer or follower of the named mount's parent, and everything inside it goes too. It's the parent's link that counts, so a copy that was made private still goes.
 - Where an inner mount's removal spreads only within a detach's reach, it's the copy that has to be within it. So one that covers a copy of the named mount stays, though what it's on is within the reach.
-- A copy that stayed for a follower's mount inside it doesn't go when that does. The drive stays busy until the follower unmounts the copy too, which it can't if that's locked, or is confined to somewhere else, or ends.
-- A locked mask inside a drive keeps the sandbox's copy of that drive in the same way, which doesn't count against rule 12. The sandbox can't unmount either of them.
+- A copy that stayed for a follower's mount inside it doesn't go when that does. The drive stays busy until the follower unmounts the copy too, or is confined to somewhere else, or ends. Confining the follower again locks the copy again.
 - A mask doesn't outlast a mount above it, even if it's locked. If a sandbox masks /home/ann and its host then binds /home on /home, the copy covers the mask, and the sandbox sees /home/ann again. The sandbox can only prevent that by no longer following the host there.
 - A mount that arrives where there's one already goes underneath it. When a copy is removed, what covered it stays at that path.
 - When a group loses its last peer, its followers follow its source, or no longer follow anything if it had none.

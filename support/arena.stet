@@ -71,6 +71,8 @@ pub inline fn Arena.at(self, slot: Slot<T>) -> edit T {
   @entries[u32(slot)].value else panic("nothing links to a removed record")
 }
 
+pub fn Arena.has(self, slot: Slot<T>) -> Bool { @entries[u32(slot)].value is not none }
+
 pub fn Arena.id_of(self, slot: Slot<T>) -> Id<T> { Id { slot, number: @entries[u32(slot)].number } }
 
 // Returns the id that the next record will get, if none is removed first.

@@ -84,6 +84,29 @@ fn Table.spare_locks(
   kept
 }
 
+// Unlocks those of some mounts that are still in a view. The others may have been freed.
+fn Table.unlock_staying(edit self, mounts: [Slot<Mount>]) {
+  claim @has_only_relocked(old self) and @keeps_covers(old self)
+  claim every slot: Slot<Mount> {
+    @mounts.get(slot)?.root == old @mounts.get(slot)?.root
+      and (@home(slot) is none
+        or @is_locked(slot) == ((old self).is_locked(slot) and not mounts.has(slot)))
+  }
+
+  for at, mount in mounts {
+    invariant @has_only_relocked(old self)
+    invariant every slot: Slot<Mount> {
+      @mounts.get(slot)?.root == old @mounts.get(slot)?.root
+        and (@home(slot) is none
+          or @is_locked(slot) == ((old self).is_locked(slot) and not mounts[..at].has(slot)))
+    }
+
+    if @mounts.has(mount) and @mounts.at(mount).view is not none {
+      @mounts.at(mount).is_locked = false
+    }
+  }
+}
+
 // Shuts the folders that have locked mounts on them, in each mount that's about to be detached and
 // will live on.
 fn Table.shut_folders(edit self, leaving: [Slot<Mount>]) {
