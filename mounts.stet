@@ -8,7 +8,7 @@ pub module
 import ./support/arena { Arena, Id, Slot }
 import ./support/chains { Chain, Chains }
 import ./support/counting { count_but_one, has_no_repeats, same_items_count_alike }
-import ./volumes { Volume, top_folder }
+import ./volumes { Spot, Volume, top_folder }
 
 part table/attach, table/confine, table/copies, table/detach, table/explain, table/groups
 part table/holds, table/inspect, table/locks, table/paths, table/spread, table/stacks
