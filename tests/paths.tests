@@ -1,4 +1,5 @@
 import ./helpers { Host, boot, plug, seen }
+import ./masks { boot_host }
 
 test "a path crosses into a mount, and .. leads back out" {
   var Host { table, task } = boot()
@@ -57,4 +58,14 @@ test "the root and covered mounts count toward the limit" {
   _ = plug(edit table, task, "second", "/mnt")
   expect plug(edit table, task, "third", "/mnt") fails :over_limit(_, 3)
   expect seen(table, task, "/mnt") == "second:/"
+}
+
+test "a saved table refuses to describe a folder that was made after the saving" {
+  var Host { table, task } = boot_host()
+  saved = copy table
+  table.make_folders(task, "/new")
+  (later, earlier) = (table.resolve(task, "/new"), table.resolve(task, "/media"))
+  expect table.describe(later) == "disk:/new"
+  expect saved.describe(later) fails :no_such_folder
+  expect saved.describe(earlier) == "disk:/media"
 }
