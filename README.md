@@ -53,7 +53,7 @@ A *volume* is a tree of folders, such as a drive. A *view* is a tree of mounts, 
 
 A call that can't be done fails with a `Refusal`, such as `:busy` or `:over_limit(view, limit)`. The table has no files, links or permissions, so it's for your kernel to decide who may make each call. NOTES.md has the finer rules.
 
-Ids and locations belong to the table that gave them. `describe` can panic on a location from a later copy of the table.
+Ids and locations only have a meaning in the table that gave them. In another table, even a restored copy, they may name something else without a refusal. `describe` refuses a location as `:no_such_folder` if the table has its volume but not its folder.
 
 ### Going back to a held folder
 

@@ -53,6 +53,8 @@ pub fn Volume.new(name: Str) -> Volume {
   }
 }
 
+pub fn Volume.has(self, folder: Folder) -> Bool { u32(folder) < @entries.size }
+
 pub inline fn Volume.child(self, parent: Folder, name: Str) -> Folder? {
   @children.get((parent, u32(try @names.position(name))))
 }

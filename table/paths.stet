@@ -35,8 +35,12 @@ pub fn Table.resolve(self, task: TaskId, path: Str) -> Location fails Refusal {
 }
 
 // Returns the location's volume and its path there, such as "usb:/photos".
+//
+// Careful: a location from another table, even a copy, is only refused if this one lacks its volume
+// or its folder. Otherwise it may name something else here.
 pub fn Table.describe(self, location: Location) -> Text fails Refusal {
   volume = @storage.at(@find_storage(location.volume)).volume
+  if not volume.has(location.folder) { fail :no_such_folder }
   "{volume.name}:{or_slash(volume.path_from(top_folder, location.folder))}"
 }
 
