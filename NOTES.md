@@ -1,9 +1,7 @@
 # Notes
 
 ## Open questions
-- Should a confined task be able to go back with any hold, as the ticket's words allow? That would break rule 10, since a hold on /home from before the confining would let it out. So I keep the rule, and refuse such a call as locked. README.md says which holds it can use. If a hold that you pass in is meant to grant its folder, rule 10 needs another exception.
-- Is it all right that this is judged a mount at a time? An older hold is refused if a locked mount hides it, even if the task can reach the same folders through another mount, as after a bind of /a on /a. So is one in a detached mount whose folders it only reaches through several, or whose drive came and went after the confining. Rule 10 would allow those.
-- Should going back to a shut folder be refused, even for a task that isn't confined? It is, as locked, since "." couldn't lead there (rules 5 and 13).
+None.
 
 ## Rules that must always hold
 1. A drive that I attach under a shared mount shows up in all its peers and followers that show that folder. When I unmount or detach the drive itself, through any peer where it isn't locked, that spreads the same way.
@@ -51,7 +49,9 @@ Where SPEC.md is silent, the package follows Linux's shared subtrees, apart from
 - A detached tree falls apart: each mount lives only for its own users, and `..` stops at its root. Nothing can be mounted in one or bound from it.
 - A hold belongs to no task. It isn't copied by a fork or ended by an exit.
 - Going back is refused for an unknown task, then an unknown hold, then a mount in another view, and last for a lock. A detached mount is in no view, so it doesn't matter which one it came from.
-- A task that isn't confined can go back to a folder that's inside a shut one.
+- A hold doesn't grant its folder to a confined task, since that would break rule 10. README.md says which holds it can use, and any other is refused as locked.
+- That's judged a mount at a time, so some holds are refused that rule 10 would allow. An older hold is refused if a locked mount hides it, even if the task can reach the same folders through another mount, as after a bind of /a on /a. So is one in a detached mount whose folders it only reaches through several, or whose drive came and went after the confining.
+- Going back to a shut folder is refused as locked, even for a task that isn't confined. Such a task can go back to a folder that's inside a shut one.
 - An empty path is refused. Names are compared byte for byte.
 - An explanation gives paths as the task wrote them, and of several forks names only the last.
 - A small change may take as long as going through the table, in the cases that README.md lists. So the time for many binds of a shared folder grows with the square of their number, and so does that for ending nested sandboxes from the inside out, over many followers.
