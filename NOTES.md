@@ -1,7 +1,7 @@
 # Notes
 
 ## Open questions
-None.
+- Is one slow kind of confining all right under rule 11? If a volume has had many times more mount points than the view has now, along the same deep paths, confining can take some 35 times as long as ending the view. README.md has the case. I left it, since the mends that I could see would slow down mounting.
 
 ## Rules that must always hold
 1. A drive that I attach under a shared mount shows up in all its peers and followers that show that folder. When I unmount or detach the drive itself, through any peer where it isn't locked, that spreads the same way.
