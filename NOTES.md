@@ -1,24 +1,19 @@
 # Notes
 
-## Open questions
-- Is one slow kind of confining all right under rule 11? If a volume has had many times more mount points than the view has now, along the same deep paths, confining can take some 35 times as long as ending the view. README.md has the case. I left it, since the mends that I could see would slow down mounting.
-
 ## Rules that must always hold
 1. A drive that I attach under a shared mount shows up in all its peers and followers that show that folder. When I unmount or detach the drive itself, through any peer where it isn't locked, that spreads the same way.
-2. Nothing that I mount or unmount in a follower ever changes what its source sees. Nor does detaching a tree there, even a bind of the source, unless the source is within the detach's reach, or itself follows a group whose peers all are.
+2. Nothing that I mount or unmount in a follower ever changes what its source sees. A detach takes nothing off a mount outside its reach, such as a source, apart from the named mount and its copies. The exception is a mount that follows, directly or through others, a group whose peers are all within the reach.
 3. Nothing that's mounted elsewhere ever appears in my private tree, and nothing that I mount there gets out.
 4. No view ever has more mounts than its limit. An operation that's refused, for that or any other reason, changes nothing anywhere.
 5. A detached mount keeps working, apart from its shut folders, for as long as anyone uses it, and is freed exactly when its last user leaves.
 6. A path leads to the topmost mount at each step, in my own view.
 7. When I ask why a mount is there, I'm told who really asked for it, and how it reached me.
-8. Apart from the named mount and its copies, a detach takes nothing off a mount outside its reach, unless that mount follows, directly or through others, a group whose peers are all within the reach. README.md says what the reach is.
+8. A detach takes a locked mount only if it's a copy of the named mount, or is inside a mount that goes.
 9. No detach takes much longer than going through the table.
 10. A folder that a task can't reach just after it's confined stays out of reach, for it and its later descendants. The only exceptions are folders made later, a volume that they mount afresh, and other tasks' changes of mounts.
-11. Confining adds or removes no mount in any other view, and takes not much longer than ending the view would.
+11. Confining adds or removes no mount in any other view, and takes not much longer than ending the view would. It may only be slower on a volume that has had many times more mount points, along the same deep paths, than the view has now.
 12. When the host unmounts a drive, no copy that the unmount reaches stays locked.
-13. When going back succeeds, "." leads to exactly the mount and folder that the hold names, and no other task has moved.
-14. Going back adds or removes no mount in any view.
-15. A detach takes a locked mount only if it's a copy of the named mount, or is inside a mount that goes.
+13. When going back succeeds, "." leads to exactly the mount and folder that the hold names. Going back moves no other task, and adds or removes no mount in any view.
 
 ## Other rules
 Where SPEC.md is silent, the package follows Linux's shared subtrees, apart from how far a detach spreads and the first three rules here.

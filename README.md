@@ -153,7 +153,7 @@ They build on three things that are only tested:
 **Where a mount goes (1, 2, 3).** A `mount` or a `bind` goes on its folder, and a copy goes on the same folder of each peer and follower that shows it. No other folder of any mount that was there changes. So nothing arrives in a private mount from elsewhere, leaves one, or goes from a follower to its source. The copy that a follower gets can't send to the original either. A bind shows the folder that was asked for. The mount that's returned is never the peer of an older one, unless it's a bind of a shared mount.
 - Only tested: which mounts a bind takes along, how those inner mounts and their copies are linked, and that a follower's copy, or its bind into a shared mount, goes on receiving.
 
-**What an unmount takes (1, 2, 3, 8).** `unmount` and `detach` take the named mount and all that's inside it. The only others that they can take are copies of those, on their parents' peers and followers. An inner mount's copy can go from outside the reach only if that mount's parent has no peer outside it. So a mount that stays, and is outside the reach, loses nothing but the named mount or a copy of it, unless it follows a group whose peers are all within the reach. With the same exception, removing a mount from a follower takes nothing off a source that's outside the reach. Nothing is taken off a private mount from elsewhere while that mount stays. An `exit` takes nothing out of another view.
+**What an unmount takes (1, 2, 3).** `unmount` and `detach` take the named mount and all that's inside it. The only others that they can take are copies of those, on their parents' peers and followers. An inner mount's copy can go from outside the reach only if that mount's parent has no peer outside it. So a mount that stays, and is outside the reach, loses nothing but the named mount or a copy of it, unless it follows a group whose peers are all within the reach. With the same exception, removing a mount from a follower takes nothing off a source that's outside the reach. Nothing is taken off a private mount from elsewhere while that mount stays. An `exit` takes nothing out of another view.
 - Only tested: that every copy which should go does, and that a follower's own mount in the same folder is never taken for a copy.
 
 **Who is a follower, and who is private (2, 3).** `set_propagation` makes the mounts that it names shared or private, as asked, and after `:follower` none of them can send. No other call opens up a private mount or lets a follower send. A fork that copies makes a new view, in which nothing is shared after `:follow`, and all is private after `:isolate`. That view can only send to groups that its parent's could, and only follows ones that its parent's was in or followed.
@@ -168,7 +168,7 @@ They build on three things that are only tested:
 
 **Paths (6).** A path ends in its task's own view, or in the detached mount that the task is in. Nothing is mounted on the folder that it ends at, unless that's the working folder. `resolve` always ends, and never allocates.
 
-**Going back (13, 14).** When `go_back` succeeds, "." leads to just the mount and folder that the hold names, no other task has moved, and no hold has changed. No mount joins or leaves any view. It's refused for an unknown task, an unknown hold and another view, in that order, and for a shut folder. Its only other refusal is `:locked`, for a task that the table counts as confined.
+**Going back (13).** When `go_back` succeeds, "." leads to just the mount and folder that the hold names, no other task has moved, and no hold has changed. No mount joins or leaves any view. It's refused for an unknown task, an unknown hold and another view, in that order, and for a shut folder. Its only other refusal is `:locked`, for a task that the table counts as confined.
 - Only tested: that those are just the tasks that were confined and their later descendants, which holds they can use, and that other paths lead on as for a task that stayed.
 
 **Explanations (7).** A new mount records the task, view and paths that asked for it. Each copy records the same request, the view that it arrived in, whether it came to a peer or a follower, and the group that was mounted in. `why` gives that record.
@@ -177,7 +177,7 @@ They build on three things that are only tested:
 **Confining (11).** Once its path names a mount, `confine` is refused just when another task has the view. Otherwise that mount becomes the root and the task's working folder, each mount inside it stays on its folder and is locked, and every other mount leaves the view. No other view gains or loses a mount, or has one locked.
 - Only tested: that the mounts which stay keep their ids, peers, sources and explanations, and their order where several are on one folder.
 
-**Locks (10, 12, 15).** `unmount` and `detach` refuse to name a locked mount. The only mounts in a view that they can unlock are copies of the one that they name, and no other call unlocks any. A new mount, the top of a bind and their copies start unlocked. A detach takes nothing out of a mount that stays, other than the named mount, its copies, and unlocked copies of unlocked mounts. So it takes a locked mount only if that's a copy of the named one, or is inside a mount that goes. If a `detach`, a `confine` or an `exit` leaves a mount detached and in use, each folder there that had a locked mount is shut for as long as that mount lives, and `resolve` never ends at a shut folder.
+**Locks (8, 10, 12).** `unmount` and `detach` refuse to name a locked mount. The only mounts in a view that they can unlock are copies of the one that they name, and no other call unlocks any. A new mount, the top of a bind and their copies start unlocked. A detach takes nothing out of a mount that stays, other than the named mount, its copies, and unlocked copies of unlocked mounts. So it takes a locked mount only if that's a copy of the named one, or is inside a mount that goes. If a `detach`, a `confine` or an `exit` leaves a mount detached and in use, each folder there that had a locked mount is shut for as long as that mount lives, and `resolve` never ends at a shut folder.
 - Only tested: that a copy of a locked mount is locked, which binds a lock refuses, that no hold lets a confined task out, that no path passes through a shut folder, and that no other folder is shut. So it's only tested that a sandbox can't get out (10), and that every copy which an unmount reaches goes or is unlocked (12).
 
 **Checked as it runs:** that nothing follows a link to an empty slot, and that no number overflows. It isn't proved that no call panics, and the claims above say nothing of one that does.
