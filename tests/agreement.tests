@@ -2,8 +2,8 @@
 
 import mounts { Explanation, Location, MountId, Refusal }
 import random
-import ./model { Model, Refused, Spot, Story }
-import ./steps { World, volume_names }
+import ./helpers/model { Model, Refused, Spot, Story }
+import ./helpers/steps { World, volume_names }
 
 // A mount, or a folder that someone is at. `key` has the paths of a mount and all its ancestors,
 // so it's the same on both sides. Ids aren't, and nor are the numbers of groups.

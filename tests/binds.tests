@@ -1,5 +1,5 @@
 import mounts { Propagation }
-import ./helpers { Host, boot, boot_shared, layout, plug, seen }
+import ./helpers/hosts { Host, boot, boot_shared, layout, plug, seen }
 
 test "a bind shows a folder somewhere else, with just the mounts that are inside it" {
   var Host { table, task } = boot()

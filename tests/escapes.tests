@@ -2,8 +2,7 @@
 
 import mounts { Folder, Fork, HoldId, Location, MountInfo, Table, TaskId, VolumeId }
 import random { Rng }
-import ./harm { listings, stir }
-import ./steps { Call, Step, World, first_folders }
+import ./helpers/steps { Call, Step, World, first_folders, listings, stir }
 
 type Folders = Set<(VolumeId, Folder)>
 

@@ -1,5 +1,5 @@
 import mounts { Refusal }
-import ./helpers { Host, boot, boot_shared, plug }
+import ./helpers/hosts { Host, boot, boot_shared, plug }
 
 test "a mount that a task asked for is explained by its request" {
   var Host { table, task } = boot()

@@ -2,9 +2,8 @@
 
 import mounts { HoldId, Location, MountId, Table, TaskId }
 import random
-import ./harm { stir }
-import ./helpers { Host, boot_shared, paths, plug, seen }
-import ./steps { World }
+import ./helpers/hosts { Host, boot_shared, paths, plug, seen }
+import ./helpers/steps { World, stir }
 
 data Scene { table: Table, host: TaskId, work: MountId, hold: HoldId }
 

@@ -1,4 +1,4 @@
-import ./helpers { Host, boot, plug, seen }
+import ./helpers/hosts { Host, boot, plug, seen }
 
 test "an unmount uncovers what was there, and makes room in the view" {
   var Host { table, task } = boot(limit: 3)

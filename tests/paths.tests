@@ -1,5 +1,4 @@
-import ./helpers { Host, boot, plug, seen }
-import ./masks { boot_host }
+import ./helpers/hosts { Host, boot, boot_host, plug, seen }
 
 test "a path crosses into a mount, and .. leads back out" {
   var Host { table, task } = boot()

@@ -1,4 +1,4 @@
-import ./helpers { Host, boot_shared, layout, plug, seen }
+import ./helpers/hosts { Host, boot_shared, layout, plug, seen }
 
 test "a new drive reaches peers and followers, but not a private view" {
   var Host { table, task } = boot_shared()

@@ -1,8 +1,7 @@
 // Ids and locations from another table may name anything, but they never stop the program.
 
 import random
-import ./harm { listings, stir }
-import ./steps { Step, World }
+import ./helpers/steps { Step, World, listings, stir }
 
 test "a table answers or refuses whatever a later copy of it gave out" (seed: u32) {
   var rng = random.new(seed), later = World.new(may_confine: true)

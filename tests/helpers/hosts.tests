@@ -1,4 +1,6 @@
-import mounts { MountId, MountLimit, Table, TaskId }
+// Booting a table, plugging in drives, and putting what a task sees in words.
+
+import mounts { MountId, MountLimit, Table, TaskId, VolumeId }
 
 // A table whose root volume is named "disk", and its first task.
 pub data Host { table: Table, task: TaskId }
@@ -15,11 +17,24 @@ pub fn boot_shared(limit: MountLimit = 100) -> Host {
   host
 }
 
+// The same, with the folders that a sandbox is built from.
+pub fn boot_host() -> Host {
+  var Host { table, task } = boot_shared()
+  for path in ["/run/box", "/media/usb", "/media/key/secret"] { table.make_folders(task, path) }
+  Host { table, task }
+}
+
 // Mounts a new volume, and first makes its mount point if that's missing.
 pub fn plug(edit table: Table, task: TaskId, name: Str, path: Str) -> MountId {
   table.make_folders(task, path)
   volume = table.add_volume(name)
   table.mount(task, volume, path)
+}
+
+// The same, but it returns the volume.
+pub fn plug_volume(edit table: Table, task: TaskId, name: Str, path: Str) -> VolumeId {
+  _ = plug(edit table, task, name, path)
+  table.resolve(task, path).volume
 }
 
 // What a task sees at a path, such as "usb:/photos".
