@@ -1,5 +1,5 @@
 import mounts { Propagation }
-import ./helpers/hosts { Host, boot, boot_shared, layout, plug, seen }
+import ./helpers/hosts { Host, boot, boot_host, boot_shared, layout, plug, seen }
 
 test "a bind shows a folder somewhere else, with just the mounts that are inside it" {
   var Host { table, task } = boot()
@@ -50,6 +50,17 @@ test "a bind of a shared folder is a peer, which gets only what's mounted in tha
   expect layout(table, task) == "/=disk:/ /a/usb=usb:/ /b=disk:/a /b/usb=usb:/ /c=outside:/"
   table.unmount(task, "/a/usb")
   expect layout(table, task) == "/=disk:/ /b=disk:/a /c=outside:/"
+}
+
+test "a mount on a bind of a shared / covers the root of the host and its followers" {
+  var Host { table, task: host } = boot_host()
+  follower = table.fork(host, :follow)
+  _ = table.bind(host, "/", "/jail")
+  _ = plug(edit table, host, "image", "/jail")
+  for task in [host, follower] { expect seen(table, task, "/") == "image:/" }
+  expect table.unmount(host, "/jail") fails :no_such_folder
+  table.unmount(host, "/")
+  for task in [host, follower] { expect seen(table, task, "/media") == "disk:/media" }
 }
 
 test "detaching a bind leaves the original's mounts, however the two are linked" {
