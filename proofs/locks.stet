@@ -67,14 +67,6 @@ spec fn Table.spares_locked(self, list: [Slot<Mount>], top: Slot<Mount>) -> Bool
   }
 }
 
-// Each mount that's alive was alive before, with the same folders shut.
-spec fn Table.has_same_shut(self, before: Table) -> Bool {
-  every place: Place {
-    @mounts.get(place.mount) is none
-      or before.mounts.get(place.mount) is not none and @is_shut(place) == before.is_shut(place)
-  }
-}
-
 proof fn no_lock_to_spare(table: Table, tree: [Branch], leaving: [Slot<Mount>], top: Slot<Mount>) {
   require table.is_closed(leaving), leaving.has(top)
   require every mount: Slot<Mount> { lists(tree, mount) == table.is_inside(mount, top) }

@@ -23,6 +23,11 @@ spec fn Table.has_gained(self, before: Table, mount: Slot<Mount>) -> Bool {
   before.mounts.get(mount) is none and @mounts.get(mount) is not none
 }
 
+// No mount has joined or left a view.
+spec fn Table.keeps_homes(self, before: Table) -> Bool {
+  every slot: Slot<Mount> { @home(slot) == before.home(slot) }
+}
+
 // Where the stack that covers a place is, or would be.
 spec fn Table.site_for(self, place: Place) -> Place {
   if @mounts.get(place.mount)?.root == place.folder { @site(place.mount) else place } else { place }
