@@ -111,6 +111,10 @@ fn Table.locked_folders(self, host: Slot<Mount>) -> Set<Folder> {
   folders
 }
 
+inline fn Table.is_shut_folder(self, place: Place) -> Bool {
+  @shut.get(place.mount) is some(folders) and folders.has(place.folder)
+}
+
 inline fn Table.check_open(self, place: Place) {
-  if @shut.get(place.mount) is some(folders) and folders.has(place.folder) { fail Refusal.locked }
+  if @is_shut_folder(place) { fail Refusal.locked }
 }
