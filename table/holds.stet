@@ -160,9 +160,9 @@ fn Table.any_shows_all_of(self, mounts: [Slot<Mount>], detached: Slot<Mount>) ->
   // A lock inside a shut folder doesn't count. One search does for all the mounts.
   if doubts.is_empty() { return false }
   shut = @shut.get(detached) else return false
-  spots = shut.map(folder => Spot { folder, is_mask: true })
-    + doubts.flat_map(locks => locks.map(folder => Spot { folder, is_mask: false }))
-  closed = @volume_of(detached).masked(spots)
+  points = shut.map(folder => Point { folder, is_mask: true })
+    + doubts.flat_map(locks => locks.map(folder => Point { folder, is_mask: false }))
+  closed = @masked_in(detached, points)
   doubts.any(locks => locks.all(folder => closed.has(folder)))
 }
 

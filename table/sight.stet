@@ -11,15 +11,15 @@ fn Table.in_sight(self, view: Slot<View>) -> List<Slot<Mount>> {
     inner = @mounts.at(host).inner
     if inner.size == 0 { continue }
     bottoms = @siblings.items(inner).filter(mount => @mounts.at(mount).below is none)
-    spots = bottoms.map(bottom => Spot {
+    points = bottoms.map(bottom => Point {
       folder: @mounts.at(bottom).site?.folder
         else panic("a mount that's inside another has a site"),
       is_mask: @has_lock_from(bottom),
     })
 
-    masked = @volume_of(host).masked(spots)
+    masked = @masked_in(host, points)
     for i, bottom in bottoms {
-      if masked.has(spots[i].folder) { continue }
+      if masked.has(points[i].folder) { continue }
 
       // The stack's mounts are in sight from its highest lock up.
       start = found.size

@@ -66,7 +66,8 @@ fn Table.insert(edit self, mount: Slot<Mount>, place: Place) {
 fn Table.mark_mount_point(edit self, place: Place) {
   claim @keeps_records(old self)
 
-  @volume_of(place.mount).mark(place.folder)
+  edit storage = @storage_of(place.mount)
+  storage.mount_points.mark(storage.volume, place.folder)
 }
 
 // Takes a mount out of its stack, if it's in one. Any mounts that covered it move down.
@@ -265,7 +266,8 @@ fn Table.with_inside(self, tops: [Slot<Mount>]) -> Set<Slot<Mount>> {
 // through the volume's marked folders there or the mount's own list, whichever is shorter.
 fn Table.stacks_inside(self, place: Place) -> List<Slot<Mount>> {
   inner = @mounts.at(place.mount).inner
-  if @volume_of(place.mount).marked_inside(place.folder, at_most: inner.size) is some(folders) {
+  marks = @storage_of(place.mount).mount_points
+  if marks.marked_inside(place.folder, at_most: inner.size) is some(folders) {
     return folders.filter_map(folder => @stacks.get(Place { ..place, folder })?.bottom)
   }
 

@@ -28,6 +28,14 @@ fn Table.find_storage(self, volume: VolumeId) -> Slot<Storage> {
   @storage.find(volume) else fail Refusal.unknown_volume
 }
 
-inline fn Table.volume_of(self, mount: Slot<Mount>) -> edit Volume {
-  @storage.at(@mounts.at(mount).storage).volume
+inline fn Table.storage_of(self, mount: Slot<Mount>) -> edit Storage {
+  @storage.at(@mounts.at(mount).storage)
+}
+
+inline fn Table.volume_of(self, mount: Slot<Mount>) -> edit Volume { @storage_of(mount).volume }
+
+// Returns those of some mount points in a mount's volume that are inside one of the list's masks.
+fn Table.masked_in(self, mount: Slot<Mount>, points: [Point]) -> Set<Folder> {
+  Storage { volume, mount_points, .. } = @storage_of(mount)
+  mount_points.masked(volume, points)
 }
