@@ -1,4 +1,5 @@
 import random
+import ./volumes { top_folder }
 
 test "the marked folders inside one are those on the way to a mark" (picks: List<(u8, Bool)>) {
   var volume = Volume.new("disk"), marks = MountPoints.new()
@@ -47,7 +48,7 @@ test "both ways find just the folders that are inside a mask" (seed: u32) {
     )
   }))
 
-  expect marks.masked_by_trails(points, max_steps: folders.size) == expected
+  expect marks.masked_by_trails(volume, points, max_steps: folders.size) == expected
   expect masked_by_sorting(volume, points) == expected
 }
 
@@ -63,6 +64,6 @@ test "a mask is found beyond more trails than are worth following" {
     Point { folder: folders[99], is_mask: false },
     Point { folder: folders[1], is_mask: true },
   ]
-  expect marks.masked_by_trails(points, max_steps: 16) is none
+  expect marks.masked_by_trails(volume, points, max_steps: 16) is none
   expect marks.masked(volume, points) == Set.of([folders[99]])
 }

@@ -75,6 +75,11 @@ fn Volume.leap(self, folder: Folder) -> Folder { @entries[u32(folder)].leap }
 
 pub fn Volume.parent(self, folder: Folder) -> Folder { @entries[u32(folder)].parent }
 
+// The same, except that the top folder has none.
+pub fn Volume.above(self, folder: Folder) -> Folder? {
+  if folder == top_folder { none } else { @parent(folder) }
+}
+
 fn Volume.depth(self, folder: Folder) -> u32 { @entries[u32(folder)].depth }
 
 // Whether `folder` is `outer`, or is anywhere inside it.

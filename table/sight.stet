@@ -10,12 +10,15 @@ fn Table.in_sight(self, view: Slot<View>) -> List<Slot<Mount>> {
     done += 1
     inner = @mounts.at(host).inner
     if inner.size == 0 { continue }
-    bottoms = @siblings.items(inner).filter(mount => @mounts.at(mount).below is none)
-    points = bottoms.map(bottom => Point {
-      folder: @mounts.at(bottom).site?.folder
-        else panic("a mount that's inside another has a site"),
-      is_mask: @has_lock_from(bottom),
-    })
+    var bottoms = List<Slot<Mount>>(), points = List<Point>()
+    bottoms.reserve(inner.size)
+    points.reserve(inner.size)
+    for mount in @siblings.items(inner) {
+      if @mounts.at(mount).below is not none { continue }
+      folder = @mounts.at(mount).site?.folder else panic("a mount that's inside another has a site")
+      bottoms.push(mount)
+      points.push(Point { folder, is_mask: @has_lock_from(mount) })
+    }
 
     masked = @masked_in(host, points)
     for i, bottom in bottoms {
