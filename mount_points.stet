@@ -9,9 +9,7 @@ import ./volumes { Folder, Volume }
 // new mount point that had none inside them before lie in a line, which is a *trail*. So a folder
 // is on a trail just if it has a mount point inside it, and a mask that's on no trail hides
 // nothing.
-//
-// Trails are numbered from 0. The largest number is left free, so that a `Trail?` is no larger.
-type Trail = u32 where it < u32.max_value()
+type Trail = u32
 
 pub type MountPoints {
   marked: Map<Folder, List<Folder>>,  // Each marked folder, and its marked children.
