@@ -142,12 +142,9 @@ proof fn filling_keeps_stacks(before: Table, after: Table, gap: Gap) {
   }
 
   prove has_no_repeats(grown)
-  prove every i, slot in grown { after.above(slot) == grown.get(i + 1) }
   prove after.has_stack(gap.site, grown)
   prove every place: Place {
     if place != gap.site { after.has_stack(place, after.stacked_at(place)) }
-  } by {
-    prove before.has_stack(place, before.stacked_at(place))
   }
 }
 

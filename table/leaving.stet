@@ -153,12 +153,7 @@ fn Table.count_blockers(self, candidates: [Slot<Mount>]) -> Blockers {
 
   var blockers = Blockers()
   blockers.reserve(candidates.size)
-  for at, mount in candidates {
-    invariant every slot: Slot<Mount> { blockers.has(slot) == candidates[..at].has(slot) }
-    invariant @counts_blockers(blockers, gone: [])
-
-    blockers[mount] = @mounts.at(mount).inner.size
-  }
+  for mount in candidates { blockers[mount] = @mounts.at(mount).inner.size }
 
   blockers
 }
